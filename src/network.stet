@@ -1,0 +1,144 @@
+// Finds the flows in a branching pipe network at one moment. Heads and elevations are in meters,
+// and flows in liters a second.
+//
+// This is Newton's method. Each round replaces every friction law by its tangent, and then solves
+// what's left exactly, float valves and rises included, by adding up curves from the ends of the
+// network to its source.
+import ./curves { Curve }
+
+// The loss of head in a pipe or a tank's inlet: `resistance * flow ^ exponent`.
+pub type Friction { resistance: F64, exponent: F64, trickle: F64 }
+
+// A pipe ends at its `elevation`. It starts at the end of an earlier pipe, or else at the source.
+pub data Pipe { parent: Size?, elevation: F64, friction: Friction }
+
+// An opening at the end of a pipe, which water has to rise to `elevation` to leave by.
+pub data Outlet { pipe: Size, elevation: F64, friction: Friction }
+
+// `max_flow` is infinite if the source holds its head at any flow.
+pub data Network { head: F64, max_flow: F64, pipes: List<Pipe>, outlets: List<Outlet> }
+
+// `heads` has the head at the end of each pipe, which is minus infinity if no water gets there.
+pub data Flows { source: F64, pipes: List<F64>, outlets: List<F64>, heads: List<F64> }
+
+pub data Unsettled {}
+
+// A straight line that stands in for a Friction near one flow.
+data Tangent { offset: F64, slope: F64 }
+
+// Below this loss of head, friction is taken to be linear, so that no tangent is flat.
+const trickle_loss = 1e-6
+const max_rounds = 200
+
+fn Friction.new(resistance: F64, exponent: F64) -> Friction {
+  Friction { resistance, exponent, trickle: (trickle_loss / resistance).pow(1.0 / exponent) }
+}
+
+// The Hazen-Williams formula. `smoothness` is its C.
+pub fn pipe_friction(length_m: F64, diameter_mm: F64, smoothness: F64) -> Friction {
+  bore = (diameter_mm / 1000.0).pow(4.87)
+  Friction(10.67 * length_m / ((1000.0 * smoothness).pow(1.852) * bore), 1.852)
+}
+
+// An orifice, which passes `rated_flow` under 10 m of pressure.
+pub fn inlet_friction(rated_flow: F64) -> Friction { Friction(10.0 / rated_flow.powi(2), 2.0) }
+
+fn Friction.tangent(self, flow: F64) -> Tangent {
+  if flow <= @trickle {
+    return Tangent { offset: 0.0, slope: trickle_loss / @trickle }
+  }
+
+  loss = @resistance * flow.pow(@exponent)
+  Tangent { offset: (1.0 - @exponent) * loss, slope: @exponent * loss / flow }
+}
+
+fn Tangent.loss(self, flow: F64) -> F64 { @offset + @slope * flow }
+
+// Moves the tangent to `flow`, and says whether it already gave the right loss there.
+fn Tangent.move_to(edit self, friction: Friction, flow: F64) -> Bool {
+  assumed = @loss(flow)
+  self = friction.tangent(flow)
+  (@loss(flow) - assumed).abs() <= 1e-5 * @loss(flow) + 1e-9
+}
+
+pub fn Network.at_rest(self) -> Flows {
+  Flows {
+    source: 0.0,
+    pipes: List.filled(@pipes.size, 0.0),
+    outlets: List.filled(@outlets.size, 0.0),
+    heads: List.filled(@pipes.size, -F64.infinity()),
+  }
+}
+
+// `limits` has the most that each outlet's valves let through. A `guess` that's close saves rounds.
+pub fn Network.solve(self, limits: [F64], guess: Flows) -> Flows {
+  require limits.size == @outlets.size
+
+  var pipes = List.filled_by(@pipes.size, at => @pipes[at].friction.tangent(guess.pipes[at]))
+  var outlets = List.filled_by(limits.size, at => @outlets[at].friction.tangent(guess.outlets[at]))
+  for _ in 0..max_rounds {
+    flows = @solve_linear(limits, pipes, outlets)
+    var is_settled = true
+    for at, pipe in @pipes {
+      if not pipes[at].move_to(pipe.friction, flows.pipes[at]) { is_settled = false }
+    }
+
+    for at, outlet in @outlets {
+      if not outlets[at].move_to(outlet.friction, flows.outlets[at]) { is_settled = false }
+    }
+
+    if is_settled { return flows }
+  }
+
+  fail Unsettled {}
+}
+
+fn Network.solve_linear(self, limits: [F64], pipes: [Tangent], outlets: [Tangent]) -> Flows {
+  // From the ends to the source, work out what each pipe would carry at any head.
+  var at_source = Curve.closed(), at_end = List.filled(@pipes.size, Curve.closed())
+  var at_start = List.filled(@pipes.size, Curve.closed())
+  for at, outlet in @outlets {
+    if limits[at] > 0.0 {
+      at_end[outlet.pipe].add(outlet.curve(outlets[at], limits[at]))
+    }
+  }
+
+  for at, pipe in reverse @pipes {
+    demand = at_end[at].behind_rise(pipe.elevation).behind_pipe(pipes[at].offset, pipes[at].slope)
+    if pipe.parent is some(parent) { at_end[parent].add(demand) } else { at_source.add(demand) }
+    at_start[at] = demand
+  }
+
+  // From the source to the ends, read off the heads.
+  var flows = @at_rest()
+  source_head = min(@head, at_source.head_for(@max_flow))
+  for at, pipe in @pipes {
+    upstream = if pipe.parent is some(parent) { flows.heads[parent] } else { source_head }
+    flow = at_start[at].flow_at(upstream)
+    flows.heads[at] = pipe.head_at_end(upstream - pipes[at].loss(flow), flow, at_end[at])
+  }
+
+  // Each pipe carries the sum of what leaves beyond it.
+  for at, outlet in @outlets {
+    flows.outlets[at] = outlet.curve(outlets[at], limits[at]).flow_at(flows.heads[outlet.pipe])
+    flows.pipes[outlet.pipe] += flows.outlets[at]
+  }
+
+  for at, pipe in reverse @pipes {
+    flow = flows.pipes[at]
+    if pipe.parent is some(parent) { flows.pipes[parent] += flow } else { flows.source += flow }
+  }
+
+  flows
+}
+
+fn Outlet.curve(self, tangent: Tangent, limit: F64) -> Curve {
+  Curve.ramp(@elevation + tangent.loss(0.0), @elevation + tangent.loss(limit), limit)
+}
+
+// Pipes that drain every day let in air, so they don't siphon. If more is wanted beyond a rise than
+// gets over it, the far side runs part full, at the head where it takes just what arrives.
+fn Pipe.head_at_end(self, arriving_head: F64, flow: F64, demand: Curve) -> F64 {
+  if flow == 0.0 and arriving_head <= @elevation { return -F64.infinity() }
+  if flow < demand.flow_at(@elevation) { demand.head_for(flow) } else { arriving_head }
+}

@@ -1,0 +1,135 @@
+import random
+
+fn is_near(found: F64, expected: F64) -> Bool {
+  (found - expected).abs() <= 1e-4 * expected.abs() + 1e-5
+}
+
+// One kilometer of 100 mm pipe from a head of 30 m, to an outlet that passes 10 L/s under 10 m.
+fn one_pipe(end: F64, outlet: F64, max_flow: F64 = F64.infinity()) -> Network {
+  Network {
+    head: 30.0,
+    max_flow,
+    pipes: [Pipe { parent: none, elevation: end, friction: pipe_friction(1000.0, 100.0, 130.0) }],
+    outlets: [Outlet { pipe: 0, elevation: outlet, friction: inlet_friction(10.0) }],
+  }
+}
+
+fn Network.flow_with(self, limit: F64) -> F64 { @solve([limit], @at_rest()).outlets[0] }
+
+// By Hazen-Williams, 10 L/s loses 19.017 m in that pipe, and 5 L/s loses 5.268 m.
+test "one pipe matches a calculation by hand" {
+  expect is_near(one_pipe(0.0, 30.0 - 19.017 - 10.0).flow_with(99.0), 10.0)
+  expect is_near(one_pipe(0.0, 30.0 - 5.268 - 2.5).flow_with(99.0), 5.0)
+}
+
+test "a float valve or a small pump holds the flow back" {
+  expect one_pipe(0.0, 0.0).flow_with(0.0) == 0.0
+  expect is_near(one_pipe(0.0, 0.0).flow_with(3.0), 3.0)
+  expect is_near(one_pipe(0.0, 0.0, max_flow: 4.0).flow_with(99.0), 4.0)
+}
+
+test "an outlet at or above the source's head gets nothing" {
+  expect one_pipe(0.0, each(30.0, 30.001, 500.0)).flow_with(99.0) == 0.0
+}
+
+test "water isn't siphoned over a rise" {
+  expect one_pipe(each(30.0, 31.0), 0.0).flow_with(99.0) == 0.0
+  expect is_near(one_pipe(30.0 - 5.268, 0.0).flow_with(99.0), 5.0)
+}
+
+data PipeSize { length: F64, diameter: F64 }
+
+// A network with the plain numbers that it was made from.
+data Sample { network: Network, sizes: List<PipeSize>, ratings: List<F64> }
+
+fn spread(edit rng: random.Rng, low: F64, high: F64) -> F64 { low * (high / low).pow(rng.float()) }
+
+// Elevations are whole meters, so that they often tie with each other and with the source.
+fn sample(edit rng: random.Rng) -> Sample {
+  max_flow = if rng.chance(0.3) { spread(edit rng, 0.01, 100.0) } else { F64.infinity() }
+  var network = Network { head: 630.0, max_flow, pipes: [], outlets: [] }
+  var sizes = List<PipeSize>(), ratings = List<F64>()
+  reach = rng.between(1, 20)
+  for at in 0..rng.between(1, 40) {
+    size = PipeSize {
+      length: spread(edit rng, 1.0, 5000.0),
+      diameter: spread(edit rng, 15.0, 600.0),
+    }
+
+    parent = Size.of(at - rng.between(1, reach))
+    elevation = F64(rng.between(600, 631))
+    sizes.push(size)
+    network.pipes.push(Pipe {
+      parent,
+      elevation,
+      friction: pipe_friction(size.length, size.diameter, 130.0),
+    })
+
+    if rng.chance(0.3) { continue }
+
+    rating = spread(edit rng, 0.05, 200.0)
+    ratings.push(rating)
+    network.outlets.push(Outlet {
+      pipe: at,
+      elevation: elevation + F64(rng.below(4)),
+      friction: inlet_friction(rating),
+    })
+  }
+
+  Sample { network, sizes, ratings }
+}
+
+// States the physics afresh, with none of the solver's code.
+fn Sample.expect_physical(self, limits: [F64], flows: Flows) {
+  var leaving = List.filled(@sizes.size, 0.0), pumped = 0.0
+  for at, outlet in @network.outlets {
+    flow = flows.outlets[at]
+    pressure = flows.heads[outlet.pipe] - outlet.elevation
+    needed = 10.0 * (flow / @ratings[at]).powi(2)
+    leaving[outlet.pipe] += flow
+    expect 0.0 <= flow <= limits[at] * (1.0 + 1e-12)
+    expect flow < 1e-9 or pressure > 0.0
+    expect flow == 0.0 or is_near(pressure, needed) or (pressure > needed and flow == limits[at])
+    expect flow > 0.0 or limits[at] == 0.0 or pressure <= 1e-9
+  }
+
+  for at, pipe in @network.pipes {
+    flow = flows.pipes[at]
+    if pipe.parent is some(parent) { leaving[parent] += flow } else { pumped += flow }
+  }
+
+  expect is_near(flows.source, pumped)
+  is_pump_limited = is_near(pumped, @network.max_flow) and @network.max_flow < F64.infinity()
+  expect pumped < @network.max_flow or is_pump_limited
+  for at, pipe in @network.pipes {
+    flow = flows.pipes[at]
+    expect is_near(flow, leaving[at])
+
+    upstream = if pipe.parent is some(parent) { flows.heads[parent] } else { @network.head }
+    size = @sizes[at]
+    loss =
+      10.67 * size.length * (flow / 1000.0 / 130.0).pow(1.852) / (size.diameter / 1000.0).pow(4.87)
+    arriving = upstream - loss
+    expect flow < 1e-9 or arriving > pipe.elevation - 0.01
+    expect flows.heads[at] <= arriving + 0.01
+
+    // Only friction takes head away, except at a rise or at a pump that can't keep up.
+    expect flows.heads[at] >= arriving - 0.01
+      or arriving < pipe.elevation + 0.01
+      or (pipe.parent is none and is_pump_limited)
+  }
+}
+
+test "flows obey the physics as valves open and shut" (seed: u32) {
+  var rng = random.new(seed)
+  for _ in 0..10 {
+    drawn = sample(edit rng)
+    var flows = drawn.network.at_rest()
+    for _ in 0..5 {
+      limits =
+        drawn.ratings.map(_ => if rng.chance(0.3) { 0.0 } else { spread(edit rng, 0.001, 1000.0) })
+      flows = drawn.network.solve(limits, flows)
+      drawn.expect_physical(limits, flows)
+    }
+  }
+}
