@@ -1,0 +1,59 @@
+// The water in a block's household tanks, which fill and empty together. It's counted in whole
+// milliliters, so that the books balance exactly.
+
+pub type Milliliters = Int where it >= 0
+
+// The counts begin when the tank held `opening`.
+pub type Tank {
+  pub readonly capacity: Milliliters,
+  pub readonly level: Milliliters = 0,
+  pub readonly opening: Milliliters = 0,
+  pub readonly received: Milliliters = 0,
+  pub readonly needed: Milliliters = 0,
+  pub readonly used: Milliliters = 0,
+  pub readonly dry_minutes: Size = 0,
+}
+  // No water appears or vanishes.
+  claim @opening + @received == @used + @level
+  claim @level <= @capacity
+  claim @used <= @needed
+
+// What the network brings to a tank in one step, and its pressure at the tank's inlet, in meters.
+pub data Supply { volume: Milliliters, pressure: F64 }
+
+pub const no_supply = Supply { volume: 0, pressure: 0.0 }
+
+pub fn Tank.new(capacity: Milliliters) -> Tank { Tank { capacity } }
+
+// The most that the float valves let in, during a step in which the households want `wanted`.
+pub fn Tank.room(self, wanted: Milliliters) -> Milliliters { @capacity - @level + wanted }
+
+pub fn Tank.step(edit self, supply: Supply, wanted: Milliliters, minutes: Size) {
+  // No water gets in without pressure. With it, all that's brought gets in until the tank is full.
+  claim if not (supply.pressure > 0.0) { @received == old @received }
+  claim @received <= old @received + supply.volume
+  claim if supply.pressure > 0.0 {
+    @received == old @received + supply.volume or @level == @capacity
+  }
+
+  // Households only go short if the tank is empty, and that time always counts as dry.
+  claim @needed == old @needed + wanted and old @used <= @used <= old @used + wanted
+  claim if @used < old @used + wanted { @level == 0 and @dry_minutes == old @dry_minutes + minutes }
+  claim if @level > 0 { @dry_minutes == old @dry_minutes }
+
+  inflow = if supply.pressure > 0.0 { min(supply.volume, @room(wanted)) } else { 0 }
+  available = @level + inflow
+  drawn = min(wanted, available)
+  if available == 0 or drawn < wanted { @dry_minutes += minutes }
+  @received += inflow
+  @needed += wanted
+  @used += drawn
+  @level = available - drawn
+}
+
+// Keeps the water, and starts the counts again.
+pub fn Tank.restart_counts(edit self) {
+  claim @level == old @level and @capacity == old @capacity
+
+  self = Tank { capacity: @capacity, level: @level, opening: @level }
+}

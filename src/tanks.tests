@@ -1,0 +1,43 @@
+fn pressed(volume: Milliliters) -> Supply { Supply { volume, pressure: 1.0 } }
+
+test "a tank fills, shuts off, and then runs dry" {
+  var tank = Tank(100)
+  tank.step(pressed(80), 10, 5)
+  expect (tank.level, tank.room(10)) == (70, 40)
+
+  tank.step(pressed(80), 10, 5)
+  expect (tank.level, tank.received) == (100, 120)
+
+  tank.step(no_supply, 100, 5)
+  expect (tank.level, tank.dry_minutes) == (0, 0)
+
+  tank.step(pressed(3), 10, 5)
+  expect (tank.used, tank.needed, tank.dry_minutes) == (123, 130, 5)
+}
+
+test "an empty tank is dry even while nobody wants water" {
+  var tank = Tank(100)
+  tank.step(no_supply, 0, 5)
+  expect tank.dry_minutes == 5
+}
+
+test "a household with no tank gets water only while it runs" {
+  var tank = Tank(0)
+  tank.step(pressed(80), 10, 5)
+  tank.step(no_supply, 10, 5)
+  expect (tank.received, tank.used, tank.dry_minutes) == (10, 10, 5)
+}
+
+test "nothing gets in without pressure" {
+  var tank = Tank(100)
+  tank.step(Supply { volume: 80, pressure: each(0.0, -1.0, -F64.infinity()) }, 10, 5)
+  expect tank.received == 0
+}
+
+test "new counts start from the water that's there" {
+  var tank = Tank(100)
+  tank.step(pressed(5), 10, 5)
+  tank.step(pressed(80), 10, 5)
+  tank.restart_counts()
+  expect tank == Tank { capacity: 100, level: 70, opening: 70 }
+}
