@@ -1,0 +1,64 @@
+// Which zones' valves are open in which slots. Zones and slots go by their numbers.
+
+pub type Timetable { pub readonly name: Text, pub readonly open: List<List<Bool>> }
+  // No zone is left out.
+  claim every slots in @open { slots.has(true) }
+
+pub data LeftOut { zone: Size }
+
+// One unbroken run of slots.
+pub data Turn { first: Size, last: Size } where first <= last
+
+// `open` has a row for each zone, and in it a Bool for each slot.
+pub fn Timetable.new(name: Str, take open: List<List<Bool>>) -> Timetable {
+  claim succeeds == every slots in old open { slots.has(true) }
+  claim if succeeds { result.open == old open }
+
+  if open.find_where(slots => not slots.has(true)) is some(zone) { fail LeftOut { zone } }
+  Timetable { name, open }
+}
+
+pub fn Timetable.of_turns(name: Str, turns: [Turn], slot_count: Size) -> Timetable {
+  open = turns.map(turn => List.filled_by(slot_count, slot => turn.first <= slot <= turn.last))
+  Timetable(name, open) catch _ { panic("a turn lies outside the pumping hours") }
+}
+
+// Every zone is open whenever the pump runs.
+pub fn all_open(zone_count: Size, slot_count: Size) -> List<Turn> {
+  require slot_count > 0
+
+  List.filled(zone_count, Turn { first: 0, last: slot_count - 1 })
+}
+
+// The zones follow one another. Each has one slot, and every further slot goes to the zone with the
+// most weight for each slot that it has. If the slots are too few for that, neighbors share them.
+pub fn take_turns(weights: [Int], slot_count: Size) -> List<Turn> {
+  require weights.size > 0 and slot_count > 0
+
+  if weights.size > slot_count {
+    return List.filled_by(weights.size, zone => {
+      slot = zone * slot_count / weights.size
+      Turn { first: slot, last: slot }
+    })
+  }
+
+  var counts = List.filled(weights.size, 1)
+  for _ in weights.size..slot_count {
+    var neediest = 0
+    for zone, weight in weights {
+      if i128(weight) * counts[neediest] > i128(weights[neediest]) * counts[zone] {
+        neediest = zone
+      }
+    }
+
+    counts[neediest] += 1
+  }
+
+  var turns = List<Turn>(), first = 0
+  for count in counts {
+    turns.push(Turn { first, last: first + count - 1 })
+    first += count
+  }
+
+  turns
+}
