@@ -1,0 +1,36 @@
+test "a line has a keyword, a subject and fields" {
+  [first, second] = parse(
+    "\u{feff}# a camp\r\n\r\nblock  A1\ttank=9 # small\r\ndefault need=3"
+  ) else {
+    panic("expected two statements")
+  }
+
+  expect (first.line, first.keyword, first.subject) == (3, "block", "A1")
+  expect first.fields.values() == [Field { line: 3, name: "tank", value: "9" }]
+  expect second.required_subject("a name") fails Mistake { line: 4, .. }
+}
+
+test "a malformed or repeated field is refused" {
+  field = each("x", "x=", "=1", "x=1=2", "x=1 x=1")
+  expect parse("\nblock A1 {field}") fails Mistake { line: 2, .. }
+}
+
+test "a misspelled field is refused" {
+  statement = parse("block A1 tank=1 neeed=2")[0]
+  expect statement.allow_only(["tank", "need"]) fails Mistake {
+    message: "\"block\" has no field called \"neeed\"",
+    ..,
+  }
+}
+
+test "numbers are read within their ranges" {
+  statement = parse("block a=2.5 b=7")[0]
+  expect statement.number("a", 0.0, 2.5, usual: 1.0) == 2.5
+  expect statement.number("c", 0.0, 2.5, usual: 1.0) == 1.0
+  expect statement.whole_number("b", 7, 7) == 7
+  expect statement.number("c", 0.0, 9.0) fails Mistake { message: "c= is missing", .. }
+  expect statement.whole_number(each("a", "b"), 0, 6) fails Mistake { .. }
+
+  value = each("nan", "inf", "1e999", "-0.1", "9.1", "3m")
+  expect parse("block a={value}")[0].number("a", 0.0, 9.0) fails Mistake { .. }
+}
