@@ -1,0 +1,184 @@
+// A camp, and how it's read from the operator's file. README.md describes the format.
+import ./clock { Slots, Span }
+import ./network { Network, Outlet, Pipe }
+import ./statements { Mistake, Statement }
+import ./tanks { Milliliters }
+import ./usage { Usage }
+
+// `capacity` and `daily_need` are for all of the block's households together.
+pub data Block {
+  name: Text,
+  zone: Size,
+  people: Int,
+  capacity: Milliliters,
+  daily_need: Milliliters,
+}
+
+// Each block is fed by the network's outlet with the same number.
+pub data Camp {
+  network: Network,
+  blocks: List<Block>,
+  zones: List<Text>,
+  slots: Slots,
+  usage: Usage,
+}
+
+// The camp as far as it has been read. `pipes` has the pipe that ends at each named place, and none
+// for the source.
+data Layout {
+  network: Network,
+  blocks: List<Block> = [],
+  zones: List<Text> = [],
+  pipes: Map<Text, Size?> = Map(),
+  defaults: Map<Text, statements.Field> = Map(),
+}
+
+const pipe_fields: List<Text> = ["from", "length", "diameter", "smoothness", "elevation"]
+
+const block_fields: List<Text> =
+  pipe_fields + ["zone", "households", "people", "need", "tank", "height", "inlet"]
+
+// The ranges in this file are far wider than any camp. They catch slips, and keep sums in range.
+const lowest_elevation = -1000.0
+const highest_elevation = 9000.0
+
+pub fn parse(text: Str) -> Camp {
+  lines = statements.parse(text)
+  var layout = Layout(required_line(lines, "source"))
+  for line in lines {
+    match line.keyword[..] {
+      "default" => layout.set_defaults(line)
+      "junction" => layout.add_junction(line)
+      "block" => layout.add_block(line)
+      "source" | "pumping" | "usage" => {}
+      else => fail line.mistake("\"{line.keyword}\" isn't a kind of line")
+    }
+  }
+
+  if layout.blocks.is_empty() { fail missing("block") }
+  slots = read_pumping(required_line(lines, "pumping"))
+  usage = if optional_line(lines, "usage") is some(line) { read_usage(line) } else { Usage.usual() }
+  Camp { network: layout.network, blocks: layout.blocks, zones: layout.zones, slots, usage }
+}
+
+fn missing(keyword: Str) -> Mistake {
+  Mistake { line: none, message: "there's no \"{keyword}\" line" }
+}
+
+fn optional_line(lines: [Statement], keyword: Str) -> Statement? {
+  found = lines.filter(line => line.keyword == keyword)
+  if found.get(1) is some(second) {
+    fail second.mistake("there can be only one \"{keyword}\" line")
+  }
+
+  found.first()
+}
+
+fn required_line(lines: [Statement], keyword: Str) -> Statement {
+  optional_line(lines, keyword) else fail missing(keyword)
+}
+
+fn Layout.new(source: Statement) -> Layout {
+  source.allow_only(["head", "max_flow"])
+  head = source.number("head", lowest_elevation, highest_elevation)
+  max_flow = source.number("max_flow", 0.001, 100_000.0, usual: F64.infinity())
+  var layout = Layout { network: Network { head, max_flow, pipes: [], outlets: [] } }
+  layout.pipes[source.required_subject("a name")] = none
+  layout
+}
+
+fn Layout.set_defaults(edit self, line: Statement) {
+  if line.subject is some(word) { fail line.mistake("expected name=value, not \"{word}\"") }
+  line.allow_only(block_fields)
+  for name, field in line.fields { @defaults[name] = field }
+}
+
+fn Layout.with_defaults(self, take line: Statement) -> Statement {
+  for name, field in @defaults {
+    if not line.fields.has(name) { line.fields[name] = field }
+  }
+
+  line
+}
+
+// A pipe can only start at a place that's already known, so the network can't have a loop.
+fn Layout.add_pipe(edit self, line: Statement) -> Size {
+  name = line.required_subject("a name")
+  if @pipes.has(name) { fail line.mistake("the name \"{name}\" is already used") }
+  from = line.field("from")
+  parent = @pipes.get(from.value)
+    else fail from.mistake("\"{from.value}\" isn't the source, or an earlier junction or block")
+  friction = network.pipe_friction(
+    line.number("length", 0.1, 100_000.0),
+    line.number("diameter", 5.0, 5000.0),
+    line.number("smoothness", 10.0, 200.0, usual: 140.0),
+  )
+
+  elevation = line.number("elevation", lowest_elevation, highest_elevation)
+  pipe = @network.pipes.size
+  @network.pipes.push(Pipe { parent, elevation, friction })
+  @pipes[name] = some(pipe)
+  pipe
+}
+
+fn Layout.add_junction(edit self, line: Statement) {
+  line.allow_only(pipe_fields)
+  _ = @add_pipe(@with_defaults(line))
+}
+
+fn Layout.add_block(edit self, written: Statement) {
+  written.allow_only(block_fields)
+  line = @with_defaults(written)
+  pipe = @add_pipe(line)
+  households = line.whole_number("households", 1, 100_000)
+  people = line.whole_number("people", 1, 100_000)
+  liters_a_minute = line.number("inlet", 0.1, 10_000.0, usual: 10.0)
+  @network.outlets.push(Outlet {
+    pipe,
+    elevation: @network.pipes[pipe].elevation + line.number("height", 0.0, 100.0, usual: 0.0),
+    friction: network.inlet_friction(F64(households) * liters_a_minute / 60.0),
+  })
+
+  zone_name = line.field("zone").value
+  @zones.push_unique(zone_name)
+  @blocks.push(Block {
+    name: line.required_subject("a name"),
+    zone: @zones.find(zone_name) else panic("the zone was just added"),
+    people,
+    capacity: households * milliliters(line.number("tank", 0.0, 100_000.0)),
+    daily_need: people * milliliters(line.number("need", 0.1, 1000.0)),
+  })
+}
+
+fn milliliters(liters: F64) -> Milliliters {
+  (liters * 1000.0).round().to_int() else panic("liters are checked as they're read")
+}
+
+fn read_pumping(line: Statement) -> Slots {
+  line.allow_only(["slot"])
+  minutes = line.whole_number("slot", 1, clock.minutes_per_day, usual: 60)
+  spans = read_spans(line, line.required_subject("its hours"))
+  Slots(spans, minutes) catch problem { fail line.mistake(explain(problem, minutes)) }
+}
+
+fn read_spans(line: Statement, text: Str) -> List<Span> {
+  text.split(',').map(part => {
+    Span.parse(part) else fail line.mistake("expected hours such as 06:00-14:00, not \"{part}\"")
+  })
+}
+
+fn explain(problem: clock.Problem, slot_minutes: Int) -> Text {
+  match problem {
+    :overlaps(span) => "{span.text()} overlaps other hours"
+    :not_pumping(span) => "the pump doesn't run for all of {span.text()}"
+    :splits_slot(span) => "{span.text()} isn't made of whole {slot_minutes}-minute slots"
+  }
+}
+
+fn read_usage(line: Statement) -> Usage {
+  line.allow_only([])
+  mistake = line.mistake("usage must be 24 whole numbers from 0 to {usage.max_weight}, not all 0")
+  weights =
+    line.required_subject("24 numbers").split(',').map(part => part.to_int() else fail mistake)
+  Usage.of(weights) else fail mistake
+}

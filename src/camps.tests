@@ -1,0 +1,67 @@
+const small = """
+  pumping 06:00-10:00 slot=120
+  source tower head=30
+  default length=100 diameter=50 households=10 people=60 tank=500 need=35
+  junction fork from=tower elevation=2
+  block A from=fork zone=low elevation=1
+  block B from=A zone=high elevation=20 height=2.5 tank=0.5 inlet=6 smoothness=100
+  """
+
+fn mistake_in(text: Str) -> (Size?, Text) {
+  _ = parse(text) catch mistake { return (mistake.line, mistake.message) }
+  (none, "no mistake")
+}
+
+// The message for one more line at the end of the small camp.
+fn complaint(line: Str) -> Text {
+  (number, message) = mistake_in("{small}\n{line}")
+  expect number == 7
+  message
+}
+
+test "a camp is read, with defaults for what a line leaves out" {
+  camp = parse(small)
+  expect camp.zones == ["low", "high"]
+  expect camp.slots.starts == [360, 480]
+  expect camp.blocks == [
+    Block { name: "A", zone: 0, people: 60, capacity: 5_000_000, daily_need: 2_100_000 },
+    Block { name: "B", zone: 1, people: 60, capacity: 5000, daily_need: 2_100_000 },
+  ]
+
+  expect camp.network.pipes.map(pipe => pipe.parent) == [none, 0, 1]
+  expect camp.network.pipes[2].friction == network.pipe_friction(100.0, 50.0, 100.0)
+  expect camp.network.outlets[1]
+    == Outlet { pipe: 2, elevation: 22.5, friction: network.inlet_friction(1.0) }
+}
+
+test "the operator can say when water is used" {
+  camp = parse("{small}\nusage 3,1{",0".repeat(22)}")
+  expect camp.usage.wanted(100, 0, 60) == 75
+  expect complaint(each("usage 1,2,3", "usage x"))
+    == "usage must be 24 whole numbers from 0 to 1000, not all 0"
+}
+
+test "names are used once, and pipes can't form a loop" {
+  name = each("A", "fork", "tower")
+  expect complaint("block {name} from=B zone=z elevation=1")
+    == "the name \"{name}\" is already used"
+  expect complaint("junction J from=J elevation=1")
+    == "\"J\" isn't the source, or an earlier junction or block"
+}
+
+test "a mistake is reported with its line" {
+  expect complaint("blok C") == "\"blok\" isn't a kind of line"
+  expect complaint("source well head=3") == "there can be only one \"source\" line"
+  expect complaint("block C from=A elevation=1") == "zone= is missing"
+  expect complaint("junction J tank=1") == "\"junction\" has no field called \"tank\""
+  expect complaint("default tank") == "expected name=value, not \"tank\""
+  expect mistake_in(small.replace("people=60", "people=0"))
+    == (3, "people must be a whole number from 1 to 100000, not \"0\"")
+  expect mistake_in(small.replace("10:00", "09:00"))
+    == (1, "06:00-09:00 isn't made of whole 120-minute slots")
+}
+
+test "a camp needs a source, pumping hours and a block" {
+  keyword = each("source", "pumping", "block")
+  expect mistake_in(small.replace(keyword, "#")) == (none, "there's no \"{keyword}\" line")
+}
