@@ -3,6 +3,7 @@ import ./clock { Slots, Span }
 import ./network { Network, Outlet, Pipe }
 import ./statements { Mistake, Statement }
 import ./tanks { Milliliters }
+import ./timetables { Timetable }
 import ./usage { Usage }
 
 // `capacity` and `daily_need` are for all of the block's households together.
@@ -21,6 +22,7 @@ pub data Camp {
   zones: List<Text>,
   slots: Slots,
   usage: Usage,
+  timetables: List<Timetable>,
 }
 
 // The camp as far as it has been read. `pipes` has the pipe that ends at each named place, and none
@@ -50,7 +52,7 @@ pub fn parse(text: Str) -> Camp {
       "default" => layout.set_defaults(line)
       "junction" => layout.add_junction(line)
       "block" => layout.add_block(line)
-      "source" | "pumping" | "usage" => {}
+      "source" | "pumping" | "usage" | "timetable" => {}
       else => fail line.mistake("\"{line.keyword}\" isn't a kind of line")
     }
   }
@@ -58,7 +60,15 @@ pub fn parse(text: Str) -> Camp {
   if layout.blocks.is_empty() { fail missing("block") }
   slots = read_pumping(required_line(lines, "pumping"))
   usage = if optional_line(lines, "usage") is some(line) { read_usage(line) } else { Usage.usual() }
-  Camp { network: layout.network, blocks: layout.blocks, zones: layout.zones, slots, usage }
+  given = read_timetables(lines, layout.zones, slots)
+  Camp {
+    network: layout.network,
+    blocks: layout.blocks,
+    zones: layout.zones,
+    slots,
+    usage,
+    timetables: given,
+  }
 }
 
 fn missing(keyword: Str) -> Mistake {
@@ -159,6 +169,37 @@ fn read_pumping(line: Statement) -> Slots {
   minutes = line.whole_number("slot", 1, clock.minutes_per_day, usual: 60)
   spans = read_spans(line, line.required_subject("its hours"))
   Slots(spans, minutes) catch problem { fail line.mistake(explain(problem, minutes)) }
+}
+
+fn read_timetables(lines: [Statement], zones: [Text], slots: Slots) -> List<Timetable> {
+  var given = List<Timetable>()
+  for line in lines {
+    if line.keyword != "timetable" { continue }
+    timetable = read_timetable(line, zones, slots)
+    if given.any(earlier => earlier.name == timetable.name) {
+      fail line.mistake("there's already a timetable called \"{timetable.name}\"")
+    }
+
+    given.push(timetable)
+  }
+
+  given
+}
+
+fn read_timetable(line: Statement, zones: [Text], slots: Slots) -> Timetable {
+  var open = List.filled(zones.size, List.filled(slots.count(), false))
+  for name, field in line.fields {
+    zone = zones.find(name) else fail line.mistake("no block is in a zone called \"{name}\"")
+    spans = read_spans(line, field.value)
+    open[zone] = slots.covered_by(spans) catch problem {
+      fail line.mistake(explain(problem, slots.minutes))
+    }
+  }
+
+  name = line.required_subject("a name")
+  Timetable(name, open) catch left_out {
+    fail line.mistake("zone \"{zones[left_out.zone]}\" gets no slot")
+  }
 }
 
 fn read_spans(line: Statement, text: Str) -> List<Span> {

@@ -65,3 +65,23 @@ test "a camp needs a source, pumping hours and a block" {
   keyword = each("source", "pumping", "block")
   expect mistake_in(small.replace(keyword, "#")) == (none, "there's no \"{keyword}\" line")
 }
+
+test "a timetable gives the hours of each zone's valve" {
+  camp = parse("timetable now high=06:00-08:00,08:00-10:00 low=08:00-10:00\n{small}")
+  expect camp.timetables == [Timetable("now", [[false, true], [true, true]])]
+}
+
+test "a timetable gives every zone whole slots while the pump runs" {
+  start = "timetable now low=06:00-08:00"
+  expect complaint(start) == "zone \"high\" gets no slot"
+  expect complaint("{start} high=07:00-09:00") == "07:00-09:00 isn't made of whole 120-minute slots"
+  expect complaint("{start} high=08:00-12:00") == "the pump doesn't run for all of 08:00-12:00"
+  expect complaint("{start} high=06:00-10:00,08:00-10:00") == "08:00-10:00 overlaps other hours"
+  expect complaint("{start} high=noon") == "expected hours such as 06:00-14:00, not \"noon\""
+  expect complaint("{start} hill=08:00-10:00") == "no block is in a zone called \"hill\""
+}
+
+test "two timetables can't have one name" {
+  twice = "\ntimetable now low=06:00-08:00 high=08:00-10:00".repeat(2)
+  expect mistake_in("{small}{twice}") == (8, "there's already a timetable called \"now\"")
+}
