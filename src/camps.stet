@@ -2,7 +2,7 @@
 import ./clock { Slots, Span }
 import ./network { Network, Outlet, Pipe }
 import ./statements { Mistake, Statement }
-import ./tanks { Milliliters }
+import ./tanks { Milliliters, milliliters }
 import ./timetables { Timetable }
 import ./usage { Usage }
 
@@ -158,10 +158,6 @@ fn Layout.add_block(edit self, written: Statement) {
     capacity: households * milliliters(line.number("tank", 0.0, 100_000.0)),
     daily_need: people * milliliters(line.number("need", 0.1, 1000.0)),
   })
-}
-
-fn milliliters(liters: F64) -> Milliliters {
-  (liters * 1000.0).round().to_int() else panic("liters are checked as they're read")
 }
 
 fn read_pumping(line: Statement) -> Slots {

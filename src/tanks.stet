@@ -23,6 +23,10 @@ pub data Supply { volume: Milliliters, pressure: F64 }
 
 pub const no_supply = Supply { volume: 0, pressure: 0.0 }
 
+pub fn milliliters(liters: F64) -> Milliliters {
+  (liters * 1000.0).round().to_int(low: 0) else panic("the camp file's ranges bound every volume")
+}
+
 pub fn Tank.new(capacity: Milliliters) -> Tank { Tank { capacity } }
 
 // The most that the float valves let in, during a step in which the households want `wanted`.

@@ -1,0 +1,130 @@
+import random
+
+const one_day = Period { warm_up: 0, days: 1, step: 5 }
+
+// Runs the camp's first timetable.
+fn run_camp(text: Str, period: Period) -> Outcome {
+  camp = camps.parse(text)
+  Simulation(camp, period).run(camp.timetables[0])
+}
+
+fn is_near(found: Int, expected: Int, slack: Int) -> Bool { (found - expected).abs() <= slack }
+
+// Its pipe loses next to nothing, so 10 L a minute come in. The household draws 1 L a minute.
+fn one_household(hours: Str, tank: Int) -> Text {
+  """
+    source tower head=10
+    pumping {hours} slot=1
+    usage 1{",1".repeat(23)}
+    block A from=tower length=1 diameter=500 elevation=0 zone=z households=1 people=2 need=720 tank={tank}
+    timetable t z={hours}
+    """
+}
+
+test "a day matches a calculation by hand, even if the slots cut across the steps" {
+  // 570 L come in. The tank is dry until 06:03, and again from 15:33.
+  tank = run_camp(one_household("06:03-07:00", 1000), one_day).tanks[0]
+  expect (tank.received, tank.used, tank.needed) == (570_000, 570_000, 1_440_000)
+  expect is_near(tank.dry_minutes, 1440 - 570, 5)
+}
+
+test "a full tank takes only what's drawn from it" {
+  outcome = run_camp(one_household("06:00-08:00", 100), one_day)
+  expect (outcome.pumped, outcome.tanks[0].used) == (220_000, 220_000)
+  expect outcome.tanks[0].dry_minutes == 1440 - 220
+}
+
+test "warm-up days leave their water, but aren't counted" {
+  outcome = run_camp(one_household("23:00-24:00", 1000), Period { ..one_day, warm_up: 1, days: 2 })
+  tank = outcome.tanks[0]
+  expect (tank.opening, tank.used, tank.level) == (540_000, 1_200_000, 540_000)
+  expect outcome.pumped == 1_200_000
+}
+
+test "a high block gets nothing until the low one has filled" {
+  high_block_gets = [5000, 100].map(low_tank => {
+    text = """
+      source tower head=20
+      pumping 06:00-10:00
+      default length=10 diameter=50 zone=z households=50 people=100 need=30
+      junction fork from=tower length=1000 elevation=0
+      block low from=fork elevation=0 tank={low_tank}
+      block high from=fork elevation=15 tank=100
+      timetable t z=06:00-10:00
+      """
+
+    run_camp(text, one_day).tanks[1].received
+  })
+
+  expect high_block_gets[0] == 0 and high_block_gets[1] > 5_000_000
+}
+
+// A slow model of a block with its own pipe from the source, which shares no code with the real
+// one. It goes a minute at a time, and returns the liters used and the dry minutes in one day.
+fn model(lift: F64, length: F64, tank: F64, opens: Int, shuts: Int) -> (F64, Int) {
+  var low = 0.0, high = 1.0  // In cubic meters a second.
+  for _ in 0..60 {
+    flow = (low + high) / 2.0
+    in_pipe = 10.67 * length * (flow / 140.0).pow(1.852) / 0.025.pow(4.87)
+    in_inlets = 10.0 * (flow * 60_000.0 / 5.0 / 10.0).powi(2)
+    if lift + in_pipe + in_inlets < 20.0 { low = flow } else { high = flow }
+  }
+
+  var level = 0.0, used = 0.0, dry = 0
+  for minute in 0..1440 {
+    if opens * 60 <= minute < shuts * 60 { level += low * 60_000.0 }
+    if level < 2.0 { dry += 1 }
+    used += min(level, 2.0)
+    level = min(max(level - 2.0, 0.0), 5.0 * tank)
+  }
+
+  (used, dry)
+}
+
+test "blocks with their own pipes match the model" (seed: u32) {
+  var rng = random.new(seed), expected = List<(F64, Int)>(), hours = ""
+  var text = """
+    source tower head=20
+    pumping 04:00-12:00
+    usage 1{",1".repeat(23)}
+    default from=tower diameter=25 elevation=0 households=5 people=30 need=96
+    """
+
+  for at in 0..3 {
+    (lift, length, tank) = (rng.between(0, 22), rng.between(1, 3000), rng.between(0, 500))
+    opens = rng.between(4, 11)
+    shuts = rng.between(opens + 1, 12)
+    text += "\nblock b{at} zone=z{at} height={lift} length={length} tank={tank}"
+    hours += " z{at}={opens}:00-{shuts}:00"
+    expected.push(model(F64(lift), F64(length), F64(tank), opens, shuts))
+  }
+
+  outcome = run_camp("{text}\ntimetable t{hours}", Period { ..one_day, step: 1 })
+  for at, (used, dry) in expected {
+    // Each of up to 480 steps is rounded to a milliliter, which can tip one minute.
+    expect (F64(outcome.tanks[at].used) / 1000.0 - used).abs() <= 0.25
+    expect is_near(outcome.tanks[at].dry_minutes, dry, 1)
+  }
+}
+
+test "in any network, volumes balance and no water runs uphill" (seed: u32, step: StepMinutes) {
+  var rng = random.new(seed), highest: List<Int> = [0]
+  var text = "source n0 head=30 max_flow={rng.between(1, 40)}\npumping 22:00-04:00 slot=45"
+  count = rng.between(2, 12)
+  for at in 1..=count {
+    (from, elevation) = (rng.below(at), rng.between(0, 32))
+    highest.push(max(highest[from], elevation))
+    text += "\nblock n{at} from=n{from} zone=z{at % 2} elevation={elevation} need=35"
+    text += " length={rng.between(1, 900)} diameter={rng.between(20, 200)} tank={rng.below(900)}"
+    text += " households={rng.between(1, 90)} people={rng.between(1, 500)}"
+  }
+
+  text += "\ntimetable t z0=22:00-01:45 z1=00:15-04:00"
+  outcome = run_camp(text, Period { warm_up: 1, days: 1, step })
+  accounted = outcome.tanks.sum(tank => tank.used + tank.level - tank.opening)
+  pumping_steps = 360 / step + 10
+  expect is_near(outcome.pumped, accounted, count * pumping_steps / 2)
+  for at, tank in outcome.tanks {
+    expect highest[at + 1] < 30 or (tank.received, tank.dry_minutes) == (0, 1440)
+  }
+}
