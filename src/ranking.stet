@@ -1,0 +1,61 @@
+// Which timetable is fairer. Its worst-served block decides, then its next worst, and so on.
+import ./simulation { Outcome }
+import ./tanks { Tank }
+
+// A block's share of its need, and then its dry minutes, negated so that more is always better.
+pub type Service = (Int, Int)
+
+// The share of its need that a block got, in whole thousandths. It's no finer, so that a few drops
+// for the worst block can't outweigh a real gain for the next.
+pub fn share(tank: Tank) -> Int {
+  claim 0 <= result <= 1000
+  claim (result == 1000) == (tank.used == tank.needed)
+  claim if tank.needed > 0 {
+    result * tank.needed <= 1000 * tank.used < (result + 1) * tank.needed
+  }
+
+  if tank.needed == 0 { 1000 } else { Int(i128(tank.used) * 1000 / tank.needed) }
+}
+
+pub fn service(tank: Tank) -> Service { (share(tank), -tank.dry_minutes) }
+
+// Every block's service, worst first. Of two of these, the greater is the fairer.
+pub fn standing(outcome: Outcome) -> List<Service> {
+  claim result.size == outcome.tanks.size
+  claim every tank in outcome.tanks { result[0].0 <= share(tank) }
+  claim if result.size > 0 {
+    any tank in outcome.tanks { result[0].0 == share(tank) }
+  }
+
+  outcome.tanks.map(tank => service(tank)).sorted()
+}
+
+// Some block under `b` gets no more of its need than the worst-served block under `a`.
+spec fn worst_is_no_worse(a: Outcome, b: Outcome) -> Bool {
+  every tank in a.tanks {
+    any other in b.tanks { share(other) <= share(tank) }
+  }
+}
+
+// Puts the fairest first. Outcomes that tie keep their order.
+pub fn rank(outcomes: [Outcome]) -> List<Outcome> {
+  require every outcome in outcomes { outcome.tanks.size > 0 }
+  claim is_permutation(result, outcomes)
+  claim every i in 0..result.size, j in i..result.size {
+    not (standing(result[j]) > standing(result[i]))
+  }
+
+  claim every i in 0..result.size, j in i..result.size { worst_is_no_worse(result[i], result[j]) }
+
+  var ranked = copy outcomes
+  ranked.sort_with((a, b) => standing(a) > standing(b))
+  prove every i in 0..ranked.size, j in i..ranked.size {
+    not (standing(ranked[j]) > standing(ranked[i]))
+  }
+
+  prove every i in 0..ranked.size, j in i..ranked.size {
+    standing(ranked[j])[0].0 <= standing(ranked[i])[0].0
+  }
+
+  ranked
+}
