@@ -1,0 +1,19 @@
+import ./helpers { hillside, simulation_of }
+
+fn ranked_names(text: Str) -> List<Text> {
+  compare(simulation_of(text)).map(outcome => outcome.timetable.name)
+}
+
+test "taking turns beats opening every valve on a hillside" {
+  expect ranked_names(hillside) == ["equal turns", "all open"]
+}
+
+test "a zone that needs much more gets a longer turn" {
+  expect ranked_names(hillside.replace("people=200", "people=900"))[0] == "turns by need"
+}
+
+test "all of the operator's timetables are kept, and ours only if they differ" {
+  hours = "low=06:00-08:00 high=08:00-10:00"
+  expect ranked_names("{hillside}\ntimetable b {hours}\ntimetable a {hours}")
+    == ["b", "a", "all open"]
+}
