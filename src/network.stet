@@ -70,6 +70,17 @@ pub fn Network.at_rest(self) -> Flows {
   }
 }
 
+// Whether the source is high enough to feed an outlet, even with every other one shut.
+pub fn Network.can_reach(self, outlet: Outlet) -> Bool {
+  var next: Size? = outlet.pipe
+  while next is some(at) {
+    if @pipes[at].elevation >= @head { return false }
+    next = @pipes[at].parent
+  }
+
+  outlet.elevation < @head
+}
+
 // `limits` has the most that each outlet's valves let through. A `guess` that's close saves rounds.
 pub fn Network.solve(self, limits: [F64], guess: Flows) -> Flows {
   require limits.size == @outlets.size

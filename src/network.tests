@@ -133,3 +133,12 @@ test "flows obey the physics as valves open and shut" (seed: u32) {
     }
   }
 }
+
+test "an outlet is within reach if water comes out when it's the only one open" (seed: u32) {
+  var rng = random.new(seed)
+  drawn = sample(edit rng).network
+  for at, outlet in drawn.outlets {
+    limits = List.filled_by(drawn.outlets.size, other => if other == at { 1.0 } else { 0.0 })
+    expect drawn.can_reach(outlet) == (drawn.solve(limits, drawn.at_rest()).source > 0.0)
+  }
+}

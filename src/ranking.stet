@@ -19,6 +19,13 @@ pub fn share(tank: Tank) -> Int {
 
 pub fn service(tank: Tank) -> Service { (share(tank), -tank.dry_minutes) }
 
+pub fn worst_block(outcome: Outcome) -> Size {
+  claim result < outcome.tanks.size
+  claim every tank in outcome.tanks { share(outcome.tanks[result]) <= share(tank) }
+
+  outcome.tanks.find_min_by(tank => service(tank)) else panic("a camp has at least one block")
+}
+
 // Every block's service, worst first. Of two of these, the greater is the fairer.
 pub fn standing(outcome: Outcome) -> List<Service> {
   claim result.size == outcome.tanks.size

@@ -1,0 +1,142 @@
+// Words the comparison for the operator. `ranked` always has the fairest outcome first.
+import unicode { Align }
+import ./camps { Block, Camp }
+import ./ranking
+import ./simulation { Outcome, Period }
+import ./tanks { Tank }
+
+type Row = List<Text>
+type Liters = Decimal(3)
+
+pub fn text(camp: Camp, period: Period, ranked: [Outcome]) -> Text {
+  [
+    summary(camp, period),
+    ranking_table(camp, period, ranked),
+    valve_table(camp, ranked),
+    block_table(camp, period, ranked),
+    balance_table(period, ranked),
+  ].join("\n")
+}
+
+fn summary(camp: Camp, period: Period) -> Text {
+  people = camp.blocks.sum(block => block.people)
+  pumping = hours_text(camp, List.filled(camp.slots.count(), true))
+  """
+    {people.with_noun("person", "people")} in {camp.blocks.size.with_noun("block", "blocks")} and {camp.zones.size.with_noun("zone", "zones")}.
+    The pump runs {pumping}, in slots of {camp.slots.minutes.with_noun("minute", "minutes")}.
+    Liters per person and dry hours are daily averages over {days_text(period.days)}, after {days_text(period.warm_up)} of warm-up.
+
+    """
+}
+
+fn ranking_table(camp: Camp, period: Period, ranked: [Outcome]) -> Text {
+  people = camp.blocks.sum(block => block.people)
+  var rows: List<Row> = [
+    ["", "Worst block", "Worst block", "Worst block", "Blocks", "Whole camp"],
+    ["Timetable", "need met", "L/person", "dry hours", "short", "L/person"],
+  ]
+
+  for at, outcome in ranked {
+    worst = ranking.worst_block(outcome)
+    tank = outcome.tanks[worst]
+    rows.push([
+      title(at, outcome),
+      "{(F64(ranking.share(tank)) / 10.0).to_fixed(1)}%",
+      liters_per_person(tank.used, camp.blocks[worst].people, period),
+      dry_hours(tank, period),
+      "{outcome.tanks.count(other => other.used < other.needed)}",
+      liters_per_person(outcome.tanks.sum(other => other.used), people, period),
+    ])
+  }
+
+  section("Timetables, fairest first", rows, left_columns: 1)
+}
+
+fn valve_table(camp: Camp, ranked: [Outcome]) -> Text {
+  var rows: List<Row> = [["Zone"] + titles(ranked)]
+  for zone, name in camp.zones {
+    rows.push([name] + ranked.map(outcome => hours_text(camp, outcome.timetable.open[zone])))
+  }
+
+  section("Valve hours", rows, left_columns: rows[0].size)
+}
+
+fn block_table(camp: Camp, period: Period, ranked: [Outcome]) -> Text {
+  headings: List<Row> = [
+    ["", "", "", "Need"] + titles(ranked),
+    ["Block", "Zone", "People", "L/p"] + ranked.map(_ => cell("L/p", "dry h", " ")),
+  ]
+
+  heading = "Liters per person and dry hours (* marks the worst served, if it goes short)"
+  section(heading, headings + block_rows(camp, period, ranked), left_columns: 2)
+}
+
+fn block_rows(camp: Camp, period: Period, ranked: [Outcome]) -> List<Row> {
+  // Each block has one row, under its own name, and there are no other rows.
+  claim result.size == camp.blocks.size
+  claim every at, block in camp.blocks { result[at][0] == block.name }
+
+  worst = ranked.map(outcome => ranking.standing(outcome)[0])
+  var rows = List<Row>()
+  for at, block in camp.blocks {
+    var row = describe(camp, block)
+    for column, outcome in ranked {
+      tank = outcome.tanks[at]
+      is_marked = ranking.service(tank) == worst[column] and tank.used < tank.needed
+      liters = liters_per_person(tank.used, block.people, period)
+      row.push(cell(liters, dry_hours(tank, period), if is_marked { "*" } else { " " }))
+    }
+
+    if not camp.network.can_reach(camp.network.outlets[at]) { row.push("source too low") }
+    rows.push(row)
+  }
+
+  rows
+}
+
+fn describe(camp: Camp, block: Block) -> Row {
+  need = F64(block.daily_need) / 1000.0 / F64(block.people)
+  [block.name, camp.zones[block.zone], block.people.with_commas(), need.to_fixed(1)]
+}
+
+fn balance_table(period: Period, ranked: [Outcome]) -> Text {
+  var rows: List<Row> = [["Timetable", "Pumped", "Used", "Added to tanks", "Rounding"]]
+  for at, outcome in ranked {
+    used = outcome.tanks.sum(tank => tank.used)
+    stored = outcome.tanks.sum(tank => tank.level - tank.opening)
+    volumes: List<Int> = [outcome.pumped, used, stored, outcome.pumped - used - stored]
+    rows.push(
+      [title(at, outcome)] + volumes.map(volume => Liters.units(volume).text().with_commas())
+    )
+  }
+
+  section("Water balance, in liters over {days_text(period.days)}", rows, left_columns: 1)
+}
+
+fn section(heading: Str, rows: [Row], left_columns: Size) -> Text {
+  alignments =
+    List.filled_by(rows[0].size, at => if at < left_columns { Align.left } else { Align.right })
+  lines = unicode.format_table(rows, alignments).lines().map(line => "{line.trim_end()}\n")
+  "{heading}\n{lines.join("")}"
+}
+
+fn title(at: Size, outcome: Outcome) -> Text { "{at + 1}. {outcome.timetable.name}" }
+fn titles(ranked: [Outcome]) -> Row { List.filled_by(ranked.size, at => title(at, ranked[at])) }
+
+fn cell(liters: Str, hours: Str, mark: Str) -> Text {
+  "{liters.pad_start(6)}{mark}{hours.pad_start(6)}"
+}
+
+fn days_text(days: Int) -> Text { days.with_noun("day", "days") }
+
+fn hours_text(camp: Camp, covered: [Bool]) -> Text {
+  camp.slots.spans(covered).map(span => span.text()).join(",")
+}
+
+fn liters_per_person(used: Int, people: Int, period: Period) -> Text {
+  (F64(used) / 1000.0 / F64(people * period.days)).to_fixed(1)
+}
+
+fn dry_hours(tank: Tank, period: Period) -> Text {
+  (F64(tank.dry_minutes) / F64(60 * period.days)).to_fixed(1)
+}
