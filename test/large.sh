@@ -1,0 +1,37 @@
+#!/bin/sh
+# Runs the built program on a camp the size of Zaatari: 12 zones, 240 blocks and 81,600 people.
+set -eu
+
+awk 'BEGIN {
+  print "pumping 06:00-18:00"
+  print "source main0 head=690 max_flow=75"
+  print "default tank=1000 height=2 need=35 households=60 people=340"
+  for (zone = 1; zone <= 12; zone++) {
+    ground = 640 + 2 * zone
+    from = zone <= 2 ? 0 : zone - 2
+    print "junction main" zone " from=main" from " length=450 diameter=180 elevation=" ground
+    for (n = 1; n <= 20; n++) {
+      from = n <= 4 ? "main" zone : "D" zone "-" (n - 4)
+      print "block D" zone "-" n " from=" from " zone=D" zone " length=90 diameter=63" \
+        " elevation=" (ground + (n * 7 + zone) % 5)
+    }
+  }
+}' > large.camp
+
+"$PROGRAM" large.camp > report
+
+# Each block has one row.
+awk '$1 == "block" { print $2 }' large.camp > expected
+awk '$1 ~ /^D[0-9]+-/ { print $1 }' report | diff expected -
+
+# The worst block's share never rises down the ranking, and each balance is within 10 L.
+awk '
+  /^Water balance/ { in_balance = 1 }
+  /^[0-9]+\. / && !in_balance {
+    share = $(NF - 4) + 0
+    if (ranked++ && share > above) exit 1
+    above = share
+  }
+  /^[0-9]+\. / && in_balance { balanced++; if ($NF ~ /,/ || $NF > 10 || $NF < -10) exit 1 }
+  END { if (ranked < 2 || balanced != ranked) exit 1 }
+' report
