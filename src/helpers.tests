@@ -11,6 +11,6 @@ pub const hillside = """
   block ridge from=fork zone=high elevation=15 people=200
   """
 
-pub fn simulation_of(text: Str) -> Simulation {
-  Simulation(camps.parse(text), Period { warm_up: 1, days: 2, step: 5 })
+pub fn simulation_of(text: Str, period: Period = :settled) -> Simulation {
+  Simulation(camps.parse(text), period, 5)
 }

@@ -4,14 +4,13 @@ import system
 import ./camps
 import ./comparison
 import ./report
-import ./simulation { Days, Period, Simulation, StepMinutes, WarmUpDays }
+import ./simulation { Days, Period, Simulation, StepMinutes }
 
 // Compares valve timetables for a camp's water network, by how well the worst-served blocks do.
 data Options {
-  camp: cli.FileOrDash,     // the camp's file, or - for standard input
-  days: Days = 3,           // days to report on
-  warm_up: WarmUpDays = 4,  // days to run before those, from empty tanks
-  step: StepMinutes = 5,    // minutes between solutions of the flows
+  camp: cli.FileOrDash,   // the camp's file, or - for standard input
+  from_empty: Days?,      // report on the first N days from empty tanks, and not on the long run
+  step: StepMinutes = 5,  // minutes between solutions of the flows
 }
 
 Options is cli.Cli { camp as "CAMP" }
@@ -30,9 +29,9 @@ fn main() -> u8 {
     return complain(1, "{place}{mistake.message}")
   }
 
-  period = Period { warm_up: options.warm_up, days: options.days, step: options.step }
-  ranked = comparison.compare(Simulation(camp, period)) catch _ {
-    return complain(4, "the network's flows couldn't be solved")
+  period: Period = if options.from_empty is some(days) { :first_days(days) } else { :settled }
+  ranked = comparison.compare(Simulation(camp, period, options.step)) catch _ {
+    return complain(4, "the simulation didn't settle on an answer")
   }
 
   io.write_stdout(report.text(camp, period, ranked)) catch e {

@@ -11,16 +11,16 @@ test "a camp is read from a file or from standard input" with scenarios {
   with_tool(() => {
     printed = run_command("camp")
     expect printed.exit_code == 0 and printed.stderr == ""
-    expect printed.stdout.contains("over 3 days, after 4 days of warm-up")
+    expect printed.stdout.contains("a day in the long run")
     expect run_command("-", input: hillside) == printed
   })
 }
 
 test "the options set the period" with scenarios {
   with_tool(() => {
-    expect run_command("camp --days 1 --warm-up 0").stdout.contains("over 1 day, after 0 days")
+    expect run_command("camp --from-empty 7").stdout.contains("the first 7 days from empty")
     expect run_command("camp --step 60").stdout != run_command("camp").stdout
-    for wrong in ["", "camp --days 0", "camp --warm-up -1", "camp --step 61"] {
+    for wrong in ["", "camp --from-empty 0", "camp --from-empty 367", "camp --step 61"] {
       expect run_command(wrong).exit_code == 2
     }
   })
@@ -48,7 +48,7 @@ test "a damaged file is refused or reported on" (position: u16, new_byte: u8?) {
   if new_byte is some(byte) { bytes[at] = byte } else { bytes.truncate(at) }
 
   camp = camps.parse(bytes.utf8_lossy()) catch statements.Mistake(_) { return }
-  period = Period { warm_up: 0, days: 1, step: 60 }
-  expect report.text(camp, period, comparison.compare(Simulation(camp, period)))
+  period = Period.settled
+  expect report.text(camp, period, comparison.compare(Simulation(camp, period, 60)))
     .contains("Water balance")
 }

@@ -24,9 +24,16 @@ fn summary(camp: Camp, period: Period) -> Text {
   """
     {people.with_noun("person", "people")} in {camp.blocks.size.with_noun("block", "blocks")} and {camp.zones.size.with_noun("zone", "zones")}.
     The pump runs {pumping}, in slots of {camp.slots.minutes.with_noun("minute", "minutes")}.
-    Liters per person and dry hours are daily averages over {days_text(period.days)}, after {days_text(period.warm_up)} of warm-up.
+    Figures are for {period_text(period)}.
 
     """
+}
+
+fn period_text(period: Period) -> Text {
+  match period {
+    :settled => "a day in the long run, once the tanks have settled"
+    :first_days(days) => "an average day in the first {days_text(days)} from empty tanks"
+  }
 }
 
 fn ranking_table(camp: Camp, period: Period, ranked: [Outcome]) -> Text {
@@ -110,7 +117,7 @@ fn balance_table(period: Period, ranked: [Outcome]) -> Text {
     )
   }
 
-  section("Water balance, in liters over {days_text(period.days)}", rows, left_columns: 1)
+  section("Water balance, in liters over {days_text(period.days())}", rows, left_columns: 1)
 }
 
 fn section(heading: Str, rows: [Row], left_columns: Size) -> Text {
@@ -134,9 +141,9 @@ fn hours_text(camp: Camp, covered: [Bool]) -> Text {
 }
 
 fn liters_per_person(used: Int, people: Int, period: Period) -> Text {
-  (F64(used) / 1000.0 / F64(people * period.days)).to_fixed(1)
+  (F64(used) / 1000.0 / F64(people * period.days())).to_fixed(1)
 }
 
 fn dry_hours(tank: Tank, period: Period) -> Text {
-  (F64(tank.dry_minutes) / F64(60 * period.days)).to_fixed(1)
+  (F64(tank.dry_minutes) / F64(60 * period.days())).to_fixed(1)
 }

@@ -11,16 +11,16 @@ const by_hand = """
   block west zone=b elevation=7.5
   """
 
-fn report_of(camp_text: Str) -> Text {
-  run = simulation_of(camp_text)
+fn report_of(camp_text: Str, period: Period = :settled) -> Text {
+  run = simulation_of(camp_text, period)
   text(run.camp, run.period, comparison.compare(run))
 }
 
 test "the whole report matches a calculation by hand" {
-  expect report_of(by_hand) == """
+  expect report_of(by_hand, :first_days(2)) == """
     4 people in 2 blocks and 2 zones.
     The pump runs 00:00-02:00, in slots of 60 minutes.
-    Liters per person and dry hours are daily averages over 2 days, after 1 day of warm-up.
+    Figures are for an average day in the first 2 days from empty tanks.
 
     Timetables, fairest first
                     Worst block  Worst block  Worst block  Blocks  Whole camp
@@ -60,7 +60,9 @@ test "no block is marked when all have enough" {
   expect report_of(by_hand.replace("need=720", "need=20")).count("*") == 1
 }
 
-test "every block is named exactly once" (elevations: List<u8>) {
+type Elevations = List<u8> where it.size <= 12  // test/large.sh has a large camp.
+
+test "every block is named exactly once" (elevations: Elevations) {
   var camp_text = copy by_hand
   for at, elevation in elevations {
     camp_text += "\nblock <{at}> zone=z{at % 3} elevation={elevation % 12}"

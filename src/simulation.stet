@@ -6,11 +6,12 @@ import ./tanks { Milliliters, Supply, Tank }
 import ./timetables { Timetable }
 
 pub type Days = Int where 1 <= it <= 366
-pub type WarmUpDays = Int where 0 <= it <= 366
 pub type StepMinutes = Int where 1 <= it <= 60
 
-// The tanks start empty. The `warm_up` days are run but not counted, and then `days` are counted.
-pub data Period { warm_up: WarmUpDays, days: Days, step: StepMinutes }
+// What's reported on: the day that repeats in the long run, or the first days from empty tanks.
+pub type Period = settled | first_days(Days)
+
+const max_days_to_settle = 1000
 
 // There's a tank for each block. `pumped` is measured at the source, apart from the tanks' counts.
 pub data Outcome { timetable: Timetable, tanks: List<Tank>, pumped: Milliliters }
@@ -21,12 +22,19 @@ data Step { slot: Size?, minutes: Size, wanted: List<Milliliters> }
 // What all runs on one camp have in common.
 pub type Simulation { pub readonly camp: Camp, pub readonly period: Period, steps: List<Step> }
 
-pub fn Simulation.new(take camp: Camp, period: Period) -> Simulation {
+pub fn Period.days(self) -> Days {
+  match self {
+    :settled => 1
+    :first_days(days) => days
+  }
+}
+
+pub fn Simulation.new(take camp: Camp, period: Period, step_minutes: StepMinutes) -> Simulation {
   var steps = List<Step>(), start = 0
   for end in 1..=minutes_per_day {
     // A step is cut short where a slot begins or ends.
     slot = camp.slots.at(start)
-    if Minute.of(end) is some(next) and next % period.step != 0 and camp.slots.at(next) == slot {
+    if Minute.of(end) is some(next) and next % step_minutes != 0 and camp.slots.at(next) == slot {
       continue
     }
 
@@ -44,12 +52,35 @@ pub fn Simulation.run(self, timetable: Timetable) -> Outcome {
   }
 
   var all_tanks = @camp.blocks.map(block => Tank(block.capacity))
-  for _ in 0..@period.warm_up { _ = @run_day(timetable, edit all_tanks) }
-  for edit tank in all_tanks { tank.restart_counts() }
+  liters = match @period {
+    :settled => @run_until_settled(timetable, edit all_tanks)
+    :first_days(days) => @run_days(timetable, edit all_tanks, days)
+  }
 
-  var liters = 0.0
-  for _ in 0..@period.days { liters += @run_day(timetable, edit all_tanks) }
   Outcome { timetable, tanks: all_tanks, pumped: tanks.milliliters(liters) }
+}
+
+// Leaves the last day's counts in the tanks, and returns its liters. A fuller tank never takes
+// pressure from another, so a tank that's gaining won't stop because the others have filled.
+fn Simulation.run_until_settled(self, timetable: Timetable, edit all_tanks: [Tank]) -> F64 {
+  for _ in 0..max_days_to_settle {
+    liters = @run_day(timetable, edit all_tanks)
+    if all_tanks.all(tank => has_settled(tank)) { return liters }
+    for edit tank in all_tanks { tank = tank.days_later() }
+  }
+
+  fail network.Unsettled {}
+}
+
+// The slack is a tenth of the finest share that the ranking sees, and a little for rounding.
+fn has_settled(tank: Tank) -> Bool {
+  (tank.days_later().level - tank.opening).abs() <= tank.needed / 10_000 + 10
+}
+
+fn Simulation.run_days(self, timetable: Timetable, edit all_tanks: [Tank], days: Days) -> F64 {
+  var liters = 0.0
+  for _ in 0..days { liters += @run_day(timetable, edit all_tanks) }
+  liters
 }
 
 // Returns the liters that left the source.

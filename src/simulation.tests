@@ -1,11 +1,11 @@
 import random
 
-const one_day = Period { warm_up: 0, days: 1, step: 5 }
+const one_day = Period.first_days(1)
 
 // Runs the camp's first timetable.
-fn run_camp(text: Str, period: Period) -> Outcome {
+fn run_camp(text: Str, period: Period, step: StepMinutes = 5) -> Outcome {
   camp = camps.parse(text)
-  Simulation(camp, period).run(camp.timetables[0])
+  Simulation(camp, period, step).run(camp.timetables[0])
 }
 
 fn is_near(found: Int, expected: Int, slack: Int) -> Bool { (found - expected).abs() <= slack }
@@ -34,11 +34,22 @@ test "a full tank takes only what's drawn from it" {
   expect outcome.tanks[0].dry_minutes == 1440 - 220
 }
 
-test "warm-up days leave their water, but aren't counted" {
-  outcome = run_camp(one_household("23:00-24:00", 1000), Period { ..one_day, warm_up: 1, days: 2 })
+test "each day starts with the water that the last one left" {
+  outcome = run_camp(one_household("23:00-24:00", 1000), :first_days(3))
   tank = outcome.tanks[0]
-  expect (tank.opening, tank.used, tank.level) == (540_000, 1_200_000, 540_000)
-  expect outcome.pumped == 1_200_000
+  expect (outcome.pumped, tank.used, tank.level) == (1_800_000, 1_260_000, 540_000)
+}
+
+test "a settled day ends as it began" {
+  outcome = run_camp(one_household("23:00-24:00", 1000), :settled)
+  tank = outcome.tanks[0]
+  expect (outcome.pumped, tank.opening, tank.used, tank.level)
+    == (600_000, 540_000, 600_000, 540_000)
+}
+
+test "a tank that would take decades to fill is full on the settled day" {
+  tank = run_camp(one_household("21:35-24:00", 100_000), :settled).tanks[0]
+  expect (tank.level, tank.received, tank.dry_minutes) == (100_000_000, 1_440_000, 0)
 }
 
 test "a high block gets nothing until the low one has filled" {
@@ -99,7 +110,7 @@ test "blocks with their own pipes match the model" (seed: u32) {
     expected.push(model(F64(lift), F64(length), F64(tank), opens, shuts))
   }
 
-  outcome = run_camp("{text}\ntimetable t{hours}", Period { ..one_day, step: 1 })
+  outcome = run_camp("{text}\ntimetable t{hours}", one_day, step: 1)
   for at, (used, dry) in expected {
     // Each of up to 480 steps is rounded to a milliliter, which can tip one minute.
     expect (F64(outcome.tanks[at].used) / 1000.0 - used).abs() <= 0.25
@@ -107,24 +118,53 @@ test "blocks with their own pipes match the model" (seed: u32) {
   }
 }
 
-test "in any network, volumes balance and no water runs uphill" (seed: u32, step: StepMinutes) {
+// Returns the file of a camp, and the highest ground on the way to each of its blocks.
+fn random_camp(seed: Int) -> (Text, List<Int>) {
   var rng = random.new(seed), highest: List<Int> = [0]
   var text = "source n0 head=30 max_flow={rng.between(1, 40)}\npumping 22:00-04:00 slot=45"
-  count = rng.between(2, 12)
-  for at in 1..=count {
+  for at in 1..=rng.between(2, 12) {
     (from, elevation) = (rng.below(at), rng.between(0, 32))
     highest.push(max(highest[from], elevation))
     text += "\nblock n{at} from=n{from} zone=z{at % 2} elevation={elevation} need=35"
-    text += " length={rng.between(1, 900)} diameter={rng.between(20, 200)} tank={rng.below(900)}"
+    text += " length={rng.between(1, 900)} diameter={rng.between(20, 200)}"
+    text += " tank={rng.below(900)}"
     text += " households={rng.between(1, 90)} people={rng.between(1, 500)}"
   }
 
-  text += "\ntimetable t z0=22:00-01:45 z1=00:15-04:00"
-  outcome = run_camp(text, Period { warm_up: 1, days: 1, step })
-  accounted = outcome.tanks.sum(tank => tank.used + tank.level - tank.opening)
-  pumping_steps = 360 / step + 10
-  expect is_near(outcome.pumped, accounted, count * pumping_steps / 2)
-  for at, tank in outcome.tanks {
-    expect highest[at + 1] < 30 or (tank.received, tank.dry_minutes) == (0, 1440)
+  ("{text}\ntimetable t z0=22:00-01:45 z1=00:15-04:00", copy highest[1..])
+}
+
+test "in any network, volumes balance and no water runs uphill" (seed: u32, step: StepMinutes) {
+  (text, highest) = random_camp(seed)
+  for period in [Period.settled, Period.first_days(2)] {
+    outcome = run_camp(text, period, step)
+    accounted = outcome.tanks.sum(tank => tank.used + tank.level - tank.opening)
+    pumping_steps = period.days() * (360 / step + 10)
+    expect is_near(outcome.pumped, accounted, highest.size * pumping_steps / 2)
+    for at, tank in outcome.tanks {
+      expect highest[at] < 30 or (tank.received, tank.dry_minutes) == (0, period.days() * 1440)
+    }
   }
+}
+
+fn expect_same_without_skipping(seed: Int) {
+  camp = camps.parse(random_camp(seed).0)
+  run = Simulation(camp, :settled, 60)
+  var plain = camp.blocks.map(block => Tank(block.capacity)), before = List<Tank>()
+  while before.map(tank => tank.level / 10) != plain.map(tank => tank.level / 10) {
+    before = plain
+    _ = run.run_day(camp.timetables[0], edit plain)
+  }
+
+  for at, tank in run.run(camp.timetables[0]).tanks {
+    expect is_near(tank.used, plain[at].used - before[at].used, tank.needed / 1000)
+  }
+}
+
+test "the settled day is the one that comes if no days are skipped" (seed: u32) {
+  expect_same_without_skipping(seed)
+}
+
+test "a tank that ran dry before it gained isn't skipped ahead" {
+  expect_same_without_skipping(9461)
 }

@@ -3,11 +3,12 @@
 
 pub type Milliliters = Int where it >= 0
 
-// The counts begin when the tank held `opening`.
+// The counts begin when the tank held `opening`, and `peak` is the most that it has held since.
 pub type Tank {
   pub readonly capacity: Milliliters,
   pub readonly level: Milliliters = 0,
   pub readonly opening: Milliliters = 0,
+  peak: Milliliters = 0,
   pub readonly received: Milliliters = 0,
   pub readonly needed: Milliliters = 0,
   pub readonly used: Milliliters = 0,
@@ -15,7 +16,7 @@ pub type Tank {
 }
   // No water appears or vanishes.
   claim @opening + @received == @used + @level
-  claim @level <= @capacity
+  claim @level <= @peak <= @capacity
   claim @used <= @needed
 
 // What the network brings to a tank in one step, and its pressure at the tank's inlet, in meters.
@@ -53,11 +54,16 @@ pub fn Tank.step(edit self, supply: Supply, wanted: Milliliters, minutes: Size) 
   @needed += wanted
   @used += drawn
   @level = available - drawn
+  @peak = max(@peak, @level)
 }
 
-// Keeps the water, and starts the counts again.
-pub fn Tank.restart_counts(edit self) {
-  claim @level == old @level and @capacity == old @capacity
+// The tank as a later day finds it, with new counts. One that met every need and still gained
+// will go on gaining until its float valve shuts, so this skips the days that would take.
+pub fn Tank.days_later(self) -> Tank {
+  claim result.capacity == @capacity and result.level >= @level
+  claim if @used < @needed or @received <= @needed { result.level == @level }
 
-  self = Tank { capacity: @capacity, level: @level, opening: @level }
+  is_gaining = @used == @needed and @level > @opening
+  level = if is_gaining { @level + (@capacity - @peak) } else { @level }
+  Tank { capacity: @capacity, level, opening: level, peak: level }
 }

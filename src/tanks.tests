@@ -34,10 +34,16 @@ test "nothing gets in without pressure" {
   expect tank.received == 0
 }
 
-test "new counts start from the water that's there" {
+test "a tank that's short starts a later day with the water that's there" {
   var tank = Tank(100)
-  tank.step(pressed(5), 10, 5)
+  tank.step(no_supply, 20, 5)
   tank.step(pressed(80), 10, 5)
-  tank.restart_counts()
-  expect tank == Tank { capacity: 100, level: 70, opening: 70 }
+  expect tank.days_later() == Tank { capacity: 100, level: 70, opening: 70, peak: 70 }
+}
+
+test "a tank that's gaining skips ahead to the day when it fills" {
+  var tank = Tank(100)
+  tank.step(pressed(50), 10, 5)
+  tank.step(no_supply, 30, 5)
+  expect (tank.level, tank.days_later().level) == (10, 70)
 }
