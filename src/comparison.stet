@@ -2,6 +2,7 @@
 import parallel
 import ./camps { Camp }
 import ./ranking
+import ./search
 import ./simulation { Outcome, Simulation }
 import ./timetables { Timetable, Turn }
 
@@ -20,8 +21,9 @@ fn standard_plans(camp: Camp) -> List<Plan> {
   ]
 }
 
-// Runs the operator's timetables and our own, and returns them with the fairest first.
-pub fn compare(simulation: Simulation) -> List<Outcome> {
+// Runs the operator's timetables and our own, and returns them with the fairest first. A search
+// through `tries` more adds one if it's fairer still.
+pub fn compare(simulation: Simulation, tries: Size) -> List<Outcome> {
   camp = simulation.camp
   var candidates = camp.timetables
   for plan in standard_plans(camp) {
@@ -29,5 +31,8 @@ pub fn compare(simulation: Simulation) -> List<Outcome> {
     if not candidates.any(other => other.open == timetable.open) { candidates.push(timetable) }
   }
 
-  ranking.rank(parallel.map(candidates, timetable => simulation.run(timetable)))
+  var outcomes = parallel.map(candidates, timetable => simulation.run(timetable))
+  fairest = ranking.rank(outcomes)[0]
+  if search.improve(simulation, fairest, tries) is some(found) { outcomes.push(found) }
+  ranking.rank(outcomes)
 }

@@ -1,7 +1,7 @@
 import ./helpers { hillside, simulation_of }
 
 fn ranked_names(text: Str) -> List<Text> {
-  compare(simulation_of(text)).map(outcome => outcome.timetable.name)
+  compare(simulation_of(text), tries: 0).map(outcome => outcome.timetable.name)
 }
 
 test "taking turns beats opening every valve on a hillside" {

@@ -6,11 +6,14 @@ import ./comparison
 import ./report
 import ./simulation { Days, Period, Simulation, StepMinutes }
 
+type Tries = Int where 0 <= it <= 1_000_000
+
 // Compares valve timetables for a camp's water network, by how well the worst-served blocks do.
 data Options {
   camp: cli.FileOrDash,   // the camp's file, or - for standard input
   from_empty: Days?,      // report on the first N days from empty tanks, and not on the long run
   step: StepMinutes = 5,  // minutes between solutions of the flows
+  tries: Tries = 1000,    // timetables to try in search of a fairer one
 }
 
 Options is cli.Cli { camp as "CAMP" }
@@ -30,7 +33,7 @@ fn main() -> u8 {
   }
 
   period: Period = if options.from_empty is some(days) { :first_days(days) } else { :settled }
-  ranked = comparison.compare(Simulation(camp, period, options.step)) catch _ {
+  ranked = comparison.compare(Simulation(camp, period, options.step), options.tries) catch _ {
     return complain(4, "the simulation didn't settle on an answer")
   }
 

@@ -49,6 +49,13 @@ test "a damaged file is refused or reported on" (position: u16, new_byte: u8?) {
 
   camp = camps.parse(bytes.utf8_lossy()) catch statements.Mistake(_) { return }
   period = Period.settled
-  expect report.text(camp, period, comparison.compare(Simulation(camp, period, 60)))
+  expect report.text(camp, period, comparison.compare(Simulation(camp, period, 60), tries: 4))
     .contains("Water balance")
+}
+
+test "the search's timetable is listed only if it's the fairest" with scenarios {
+  with_tool(() => {
+    expect run_command("camp").stdout.contains("1. best found")
+    expect not run_command("camp --tries 0").stdout.contains("best found")
+  })
 }

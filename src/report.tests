@@ -13,7 +13,7 @@ const by_hand = """
 
 fn report_of(camp_text: Str, period: Period = :settled) -> Text {
   run = simulation_of(camp_text, period)
-  text(run.camp, run.period, comparison.compare(run))
+  text(run.camp, run.period, comparison.compare(run, tries: 0))
 }
 
 test "the whole report matches a calculation by hand" {

@@ -23,6 +23,25 @@ pub fn Timetable.of_turns(name: Str, turns: [Turn], slot_count: Size) -> Timetab
   Timetable(name, open) catch _ { panic("a turn lies outside the pumping hours") }
 }
 
+// For each zone, the turn from its first open slot to its last.
+pub fn Timetable.turns(self) -> List<Turn> {
+  @open.map(slots => Turn {
+    first: slots.find(true) else panic("every zone has a slot"),
+    last: slots.find_last_where(is_open => is_open) else panic("every zone has a slot"),
+  })
+}
+
+// Leaves the turn as it is if the new one would be empty, or outside the pumping hours.
+pub fn Turn.move_to(edit self, first: Int, last: Int, slot_count: Size) {
+  if 0 <= first <= last < slot_count { self = Turn { first, last } }
+}
+
+// Keeps the longer side of the turn, unless `slot` is all that it has.
+pub fn Turn.give_up(edit self, slot: Size) {
+  if @first == @last or not (@first <= slot <= @last) { return }
+  if slot - @first > @last - slot { @last = slot - 1 } else { @first = slot + 1 }
+}
+
 // Every zone is open whenever the pump runs.
 pub fn all_open(zone_count: Size, slot_count: Size) -> List<Turn> {
   require slot_count > 0

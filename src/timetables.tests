@@ -28,3 +28,21 @@ test "turns use every slot, and only share one if they must" (weights: Weights, 
     expect 1 <= sharing <= weights.size.ceil_div(count)
   }
 }
+
+test "a turn reaches from a zone's first slot to its last" {
+  expect pairs(Timetable("t", [[false, true, false, true], [true, false, false, false]]).turns())
+    == [(1, 3), (0, 0)]
+}
+
+test "a turn gives up a slot, but never its only one" {
+  left = [0, 1, 2, 4, 5].map(slot => {
+    var turn = Turn { first: 1, last: 5 }
+    turn.give_up(slot)
+    turn
+  })
+
+  expect pairs(left) == [(1, 5), (2, 5), (3, 5), (1, 3), (1, 4)]
+  var only = Turn { first: 2, last: 2 }
+  only.give_up(2)
+  expect only == Turn { first: 2, last: 2 }
+}

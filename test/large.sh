@@ -4,7 +4,7 @@ set -eu
 
 awk 'BEGIN {
   print "pumping 06:00-18:00"
-  print "source main0 head=690 max_flow=75"
+  print "source main0 head=690 max_flow=60"
   print "default tank=1000 height=2 need=35 households=60 people=340"
   for (zone = 1; zone <= 12; zone++) {
     ground = 640 + 2 * zone
@@ -18,7 +18,12 @@ awk 'BEGIN {
   }
 }' > large.camp
 
-"$PROGRAM" large.camp > report
+"$PROGRAM" large.camp --tries 400 > report
+
+# The pump can't meet every need. With all valves open some blocks get nothing, and the search has
+# to find a timetable under which every block gets some water.
+grep -Eq '^[0-9]\. all open +0\.0%' report
+grep -Eq '^1\. best found +[1-9][0-9.]*%' report
 
 # Each block has one row.
 awk '$1 == "block" { print $2 }' large.camp > expected
