@@ -24,6 +24,12 @@ fn standard_plans(camp: Camp) -> List<Plan> {
 // Runs the operator's timetables and our own, and returns them with the fairest first. A search
 // through `tries` more adds one if it's fairer still.
 pub fn compare(simulation: Simulation, tries: Size) -> List<Outcome> {
+  claim if succeeds {
+    every i in 0..result.size, j in i..result.size {
+      ranking.worst_is_no_worse(result[i], result[j])
+    }
+  }
+
   camp = simulation.camp
   var candidates = camp.timetables
   for plan in standard_plans(camp) {

@@ -38,7 +38,7 @@ pub fn standing(outcome: Outcome) -> List<Service> {
 }
 
 // Some block under `b` gets no more of its need than the worst-served block under `a`.
-spec fn worst_is_no_worse(a: Outcome, b: Outcome) -> Bool {
+pub spec fn worst_is_no_worse(a: Outcome, b: Outcome) -> Bool {
   every tank in a.tanks {
     any other in b.tanks { share(other) <= share(tank) }
   }
