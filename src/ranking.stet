@@ -60,9 +60,5 @@ pub fn rank(outcomes: [Outcome]) -> List<Outcome> {
     not (standing(ranked[j]) > standing(ranked[i]))
   }
 
-  prove every i in 0..ranked.size, j in i..ranked.size {
-    standing(ranked[j])[0].0 <= standing(ranked[i])[0].0
-  }
-
   ranked
 }

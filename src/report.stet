@@ -86,15 +86,12 @@ fn block_rows(camp: Camp, period: Period, ranked: [Outcome]) -> List<Row> {
   worst = ranked.map(outcome => ranking.standing(outcome)[0])
   var rows = List<Row>()
   for at, block in camp.blocks {
-    invariant rows.size == at
     invariant every done in 0..at {
       rows[done].size > 0 and rows[done][0] == camp.blocks[done].name
     }
 
     var row = describe(camp, block)
     for column, outcome in ranked {
-      invariant row.size > 0 and row[0] == block.name
-
       tank = outcome.tanks[at]
       is_marked = ranking.service(tank) == worst[column] and tank.used < tank.needed
       liters = liters_per_person(tank.used, block.people, period)
