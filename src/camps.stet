@@ -1,6 +1,6 @@
 // A camp, and how it's read from the operator's file. README.md describes the format.
 import ./clock { Slots, Span }
-import ./network { Network, Outlet, Pipe }
+import ./network { Network }
 import ./statements { Mistake, Statement }
 import ./tanks { Milliliters, milliliters }
 import ./timetables { Timetable }
@@ -92,7 +92,7 @@ fn Layout.new(source: Statement) -> Layout {
   source.allow_only(["head", "max_flow"])
   head = source.number("head", lowest_elevation, highest_elevation)
   max_flow = source.number("max_flow", 0.001, 100_000.0, usual: F64.infinity())
-  var layout = Layout { network: Network { head, max_flow, pipes: [], outlets: [] } }
+  var layout = Layout { network: Network(head, max_flow) }
   layout.pipes[source.required_subject("a name")] = none
   layout
 }
@@ -126,7 +126,7 @@ fn Layout.add_pipe(edit self, line: Statement) -> Size {
 
   elevation = line.number("elevation", lowest_elevation, highest_elevation)
   pipe = @network.pipes.size
-  @network.pipes.push(Pipe { parent, elevation, friction })
+  @network.add_pipe(parent, elevation, friction)
   @pipes[name] = some(pipe)
   pipe
 }
@@ -143,11 +143,12 @@ fn Layout.add_block(edit self, written: Statement) {
   households = line.whole_number("households", 1, 100_000)
   people = line.whole_number("people", 1, 100_000)
   liters_a_minute = line.number("inlet", 0.1, 10_000.0, usual: 10.0)
-  @network.outlets.push(Outlet {
+  elevation = @network.pipes[pipe].elevation + line.number("height", 0.0, 100.0, usual: 0.0)
+  @network.add_outlet(
     pipe,
-    elevation: @network.pipes[pipe].elevation + line.number("height", 0.0, 100.0, usual: 0.0),
-    friction: network.inlet_friction(F64(households) * liters_a_minute / 60.0),
-  })
+    elevation,
+    network.inlet_friction(F64(households) * liters_a_minute / 60.0),
+  )
 
   zone_name = line.field("zone").value
   @zones.push_unique(zone_name)

@@ -28,10 +28,13 @@ test "a camp is read, with defaults for what a line leaves out" {
     Block { name: "B", zone: 1, people: 60, capacity: 5000, daily_need: 2_100_000 },
   ]
 
-  expect camp.network.pipes.map(pipe => pipe.parent) == [none, 0, 1]
-  expect camp.network.pipes[2].friction == network.pipe_friction(100.0, 50.0, 100.0)
-  expect camp.network.outlets[1]
-    == Outlet { pipe: 2, elevation: 22.5, friction: network.inlet_friction(1.0) }
+  var expected = Network(30.0, F64.infinity())
+  expected.add_pipe(none, 2.0, network.pipe_friction(100.0, 50.0, 140.0))
+  expected.add_pipe(0, 1.0, network.pipe_friction(100.0, 50.0, 140.0))
+  expected.add_pipe(1, 20.0, network.pipe_friction(100.0, 50.0, 100.0))
+  expected.add_outlet(1, 1.0, network.inlet_friction(100.0 / 60.0))
+  expected.add_outlet(2, 22.5, network.inlet_friction(1.0))
+  expect camp.network == expected
 }
 
 test "the operator can say when water is used" {

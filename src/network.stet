@@ -7,58 +7,86 @@
 import ./curves { Curve }
 
 // The loss of head in a pipe or a tank's inlet: `resistance * flow ^ exponent`.
-pub type Friction { resistance: F64, exponent: F64, trickle: F64 }
+pub type Friction { resistance: F64, exponent: F64 }
+
+// A Friction as the solver takes it. Up to a flow of `trickle` the loss is a tiny straight line, so
+// that no tangent is too flat to read a flow from. `bottleneck` gives the scale of its flows: it's
+// the most that the pump and each pipe on the way can pass for a meter of head.
+type Link { friction: Friction, bottleneck: F64, trickle: F64, trickle_slope: F64 }
 
 // A pipe ends at its `elevation`. It starts at the end of an earlier pipe, or else at the source.
-pub data Pipe { parent: Size?, elevation: F64, friction: Friction }
+pub type Pipe { pub readonly parent: Size?, pub readonly elevation: F64, link: Link }
 
 // An opening at the end of a pipe, which water has to rise to `elevation` to leave by.
-pub data Outlet { pipe: Size, elevation: F64, friction: Friction }
+pub type Outlet { pub readonly pipe: Size, pub readonly elevation: F64, link: Link }
 
 // `max_flow` is infinite if the source holds its head at any flow.
-pub data Network { head: F64, max_flow: F64, pipes: List<Pipe>, outlets: List<Outlet> }
+pub type Network {
+  head: F64,
+  max_flow: F64,
+  pub readonly pipes: List<Pipe> = [],
+  pub readonly outlets: List<Outlet> = [],
+}
 
 // `heads` has the head at the end of each pipe, which is minus infinity if no water gets there.
 pub data Flows { source: F64, pipes: List<F64>, outlets: List<F64>, heads: List<F64> }
 
 pub data Unsettled {}
 
-// A straight line that stands in for a Friction near one flow.
+// A straight line that stands in for a Link near one flow.
 data Tangent { offset: F64, slope: F64 }
 
-// Below this loss of head, friction is taken to be linear, so that no tangent is flat.
 const trickle_loss = 1e-6
 const max_rounds = 200
-
-fn Friction.new(resistance: F64, exponent: F64) -> Friction {
-  Friction { resistance, exponent, trickle: (trickle_loss / resistance).pow(1.0 / exponent) }
-}
 
 // The Hazen-Williams formula. `smoothness` is its C.
 pub fn pipe_friction(length_m: F64, diameter_mm: F64, smoothness: F64) -> Friction {
   bore = (diameter_mm / 1000.0).pow(4.87)
-  Friction(10.67 * length_m / ((1000.0 * smoothness).pow(1.852) * bore), 1.852)
+  Friction {
+    resistance: 10.67 * length_m / ((1000.0 * smoothness).pow(1.852) * bore),
+    exponent: 1.852,
+  }
 }
 
 // An orifice, which passes `rated_flow` under 10 m of pressure.
-pub fn inlet_friction(rated_flow: F64) -> Friction { Friction(10.0 / rated_flow.powi(2), 2.0) }
+pub fn inlet_friction(rated_flow: F64) -> Friction {
+  Friction { resistance: 10.0 / rated_flow.powi(2), exponent: 2.0 }
+}
 
-fn Friction.tangent(self, flow: F64) -> Tangent {
-  if flow <= @trickle {
-    return Tangent { offset: 0.0, slope: trickle_loss / @trickle }
-  }
+fn Friction.flow_for(self, loss: F64) -> F64 { (loss / @resistance).pow(1.0 / @exponent) }
 
-  loss = @resistance * flow.pow(@exponent)
-  Tangent { offset: (1.0 - @exponent) * loss, slope: @exponent * loss / flow }
+fn Link.new(friction: Friction, upstream_bottleneck: F64) -> Link {
+  bottleneck = min(upstream_bottleneck, friction.flow_for(1.0))
+  trickle_slope = trickle_loss / min(bottleneck, friction.flow_for(trickle_loss))
+  trickle = (trickle_slope / friction.resistance).pow(1.0 / (friction.exponent - 1.0))
+  Link { friction, bottleneck, trickle, trickle_slope }
+}
+
+fn Link.tangent(self, flow: F64) -> Tangent {
+  if flow <= @trickle { return Tangent { offset: 0.0, slope: @trickle_slope } }
+  Friction { resistance, exponent } = @friction
+  loss = resistance * flow.pow(exponent)
+  Tangent { offset: (1.0 - exponent) * loss, slope: exponent * loss / flow }
 }
 
 fn Tangent.loss(self, flow: F64) -> F64 { @offset + @slope * flow }
 
 // Moves the tangent to `flow`, and says whether it already gave the right loss there.
-fn Tangent.move_to(edit self, friction: Friction, flow: F64) -> Bool {
+fn Tangent.move_to(edit self, link: Link, flow: F64) -> Bool {
   assumed = @loss(flow)
-  self = friction.tangent(flow)
+  self = link.tangent(flow)
   (@loss(flow) - assumed).abs() <= 1e-5 * @loss(flow) + 1e-9
+}
+
+pub fn Network.new(head: F64, max_flow: F64) -> Network { Network { head, max_flow } }
+
+pub fn Network.add_pipe(edit self, parent: Size?, elevation: F64, friction: Friction) {
+  bottleneck = if parent is some(at) { @pipes[at].link.bottleneck } else { @max_flow }
+  @pipes.push(Pipe { parent, elevation, link: Link(friction, bottleneck) })
+}
+
+pub fn Network.add_outlet(edit self, pipe: Size, elevation: F64, friction: Friction) {
+  @outlets.push(Outlet { pipe, elevation, link: Link(friction, @pipes[pipe].link.bottleneck) })
 }
 
 pub fn Network.at_rest(self) -> Flows {
@@ -85,17 +113,17 @@ pub fn Network.can_reach(self, outlet: Outlet) -> Bool {
 pub fn Network.solve(self, limits: [F64], guess: Flows) -> Flows {
   require limits.size == @outlets.size
 
-  var pipes = List.filled_by(@pipes.size, at => @pipes[at].friction.tangent(guess.pipes[at]))
-  var outlets = List.filled_by(limits.size, at => @outlets[at].friction.tangent(guess.outlets[at]))
+  var pipes = List.filled_by(@pipes.size, at => @pipes[at].link.tangent(guess.pipes[at]))
+  var outlets = List.filled_by(limits.size, at => @outlets[at].link.tangent(guess.outlets[at]))
   for _ in 0..max_rounds {
     flows = @solve_linear(limits, pipes, outlets)
     var is_settled = true
     for at, pipe in @pipes {
-      if not pipes[at].move_to(pipe.friction, flows.pipes[at]) { is_settled = false }
+      if not pipes[at].move_to(pipe.link, flows.pipes[at]) { is_settled = false }
     }
 
     for at, outlet in @outlets {
-      if not outlets[at].move_to(outlet.friction, flows.outlets[at]) { is_settled = false }
+      if not outlets[at].move_to(outlet.link, flows.outlets[at]) { is_settled = false }
     }
 
     if is_settled { return flows }

@@ -6,12 +6,10 @@ fn is_near(found: F64, expected: F64) -> Bool {
 
 // One kilometer of 100 mm pipe from a head of 30 m, to an outlet that passes 10 L/s under 10 m.
 fn one_pipe(end: F64, outlet: F64, max_flow: F64 = F64.infinity()) -> Network {
-  Network {
-    head: 30.0,
-    max_flow,
-    pipes: [Pipe { parent: none, elevation: end, friction: pipe_friction(1000.0, 100.0, 130.0) }],
-    outlets: [Outlet { pipe: 0, elevation: outlet, friction: inlet_friction(10.0) }],
-  }
+  var network = Network(30.0, max_flow)
+  network.add_pipe(none, end, pipe_friction(1000.0, 100.0, 130.0))
+  network.add_outlet(0, outlet, inlet_friction(10.0))
+  network
 }
 
 fn Network.flow_with(self, limit: F64) -> F64 { @solve([limit], @at_rest()).outlets[0] }
@@ -37,6 +35,17 @@ test "water isn't siphoned over a rise" {
   expect is_near(one_pipe(30.0 - 5.268, 0.0).flow_with(99.0), 5.0)
 }
 
+// The pressure at such inlets is too small for a float to tell apart from none.
+test "a thin pipe or a tiny pump can feed enormous inlets" {
+  var network = Network(9000.0, each(0.0001, F64.infinity()))
+  network.add_pipe(none, 8990.0, pipe_friction(100_000.0, 5.0, 130.0))
+  network.add_outlet(0, 8990.0, inlet_friction(1e7))
+  flows = network.solve([1e6], network.at_rest())
+  expected =
+    min(network.max_flow, 130_000.0 * (10.0 * 0.005.pow(4.87) / 1_067_000.0).pow(1.0 / 1.852))
+  expect is_near(flows.source / expected, 1.0) and flows.heads[0] > 8990.0
+}
+
 data PipeSize { length: F64, diameter: F64 }
 
 // A network with the plain numbers that it was made from.
@@ -47,7 +56,7 @@ fn spread(edit rng: random.Rng, low: F64, high: F64) -> F64 { low * (high / low)
 // Elevations are whole meters, so that they often tie with each other and with the source.
 fn sample(edit rng: random.Rng) -> Sample {
   max_flow = if rng.chance(0.3) { spread(edit rng, 0.01, 100.0) } else { F64.infinity() }
-  var network = Network { head: 630.0, max_flow, pipes: [], outlets: [] }
+  var network = Network(630.0, max_flow)
   var sizes = List<PipeSize>(), ratings = List<F64>()
   reach = rng.between(1, 20)
   for at in 0..rng.between(1, 40) {
@@ -59,21 +68,13 @@ fn sample(edit rng: random.Rng) -> Sample {
     parent = Size.of(at - rng.between(1, reach))
     elevation = F64(rng.between(600, 631))
     sizes.push(size)
-    network.pipes.push(Pipe {
-      parent,
-      elevation,
-      friction: pipe_friction(size.length, size.diameter, 130.0),
-    })
+    network.add_pipe(parent, elevation, pipe_friction(size.length, size.diameter, 130.0))
 
     if rng.chance(0.3) { continue }
 
     rating = spread(edit rng, 0.05, 200.0)
     ratings.push(rating)
-    network.outlets.push(Outlet {
-      pipe: at,
-      elevation: elevation + F64(rng.below(4)),
-      friction: inlet_friction(rating),
-    })
+    network.add_outlet(at, elevation + F64(rng.below(4)), inlet_friction(rating))
   }
 
   Sample { network, sizes, ratings }
