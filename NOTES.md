@@ -6,6 +6,8 @@
   person.
 - **Who writes the timetables?** The spec doesn't list them among the operator's inputs. So the
   command makes some of its own, and compares them with any that the operator gives.
+- **Which days are compared?** Large tanks take weeks to fill, and the ranking can change meanwhile.
+  We report on the day that repeats in the long run, unless `--from-empty` asks for the first days.
 - **Can a rotation last longer than a day?** We assume not, since the spec speaks of part of the
   day. Every timetable repeats daily.
 
@@ -16,3 +18,24 @@
 4. A timetable never ranks above one whose worst-served block does better.
 5. No water appears or vanishes: what was pumped was used or is still in a tank, within rounding.
 6. No tank holds more than its size or less than nothing, and nobody uses more than they need.
+
+## Other rules
+- Liters per person are what households drew, and not what went into their tanks.
+- Households never draw more than their need, and don't make up later for what they missed.
+- A step is dry if the tank has nothing to give, or too little for what's wanted. So dry hours can be
+  long by up to a step for each dry spell.
+- Shares of need are compared in whole tenths of a percent. A tie goes to the block's fewer dry
+  minutes, then to the next worst block, and at last to the operator's timetables, in their order.
+- Several zones may be open in one slot, and a slot may have none open.
+- A standard timetable isn't listed if it has the same hours as one of the operator's, or as an
+  earlier standard one.
+- In `equal turns` and `turns by need`, zones go in the order that the file first names them. If
+  there are more zones than slots, neighbors in that order share a slot.
+- The search gives each zone one unbroken run of slots, and the same input always gets the same report.
+- A block's households are alike, and all at its elevation.
+- A zone's valve shuts off only its blocks' tanks. Water still passes by to other zones.
+- Pipes fill at once, hold no water and don't leak. They don't siphon: water passes a junction or a
+  block only if the head there reaches the ground.
+- A block is marked "source too low" if its inlet, or ground on the way to it, is at or above the
+  source's head. It still counts in the ranking, where it ties and the next worst block decides.
+- Numbers in the camp's file have ranges far wider than any camp. A message gives the range.
