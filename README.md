@@ -57,9 +57,11 @@ the report couldn't be written, and 4 if the simulation didn't settle on an answ
 ## How sure it is
 
 **Proved**
-- No timetable leaves a zone without a slot.
-- The block table has one row for each block of the camp, under its name.
-- A tank takes in nothing unless the pressure worked out for its inlet is above zero.
+- Each zone in a timetable has at least one slot. That a timetable has all the camp's zones is only
+  tested.
+- The block table is made with one row for each block of the camp, under its name. Printing it is
+  only tested.
+- In a step, a tank takes in nothing unless the pressure worked out for its inlet is above zero.
 - No timetable ranks above one whose worst-served block gets a larger share of its need, in whole
   tenths of a percent.
 - Each tank's books balance to the milliliter: what it began with and received is what was used and

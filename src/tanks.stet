@@ -34,6 +34,8 @@ pub fn Tank.new(capacity: Milliliters) -> Tank { Tank { capacity } }
 pub fn Tank.room(self, wanted: Milliliters) -> Milliliters { @capacity - @level + wanted }
 
 pub fn Tank.step(edit self, supply: Supply, wanted: Milliliters, minutes: Size) {
+  claim @opening == old @opening and @capacity == old @capacity
+
   // No water gets in without pressure. With it, all that's brought gets in until the tank is full.
   claim if not (supply.pressure > 0.0) { @received == old @received }
   claim @received <= old @received + supply.volume
