@@ -1,4 +1,5 @@
 import random
+import ./model { Model }
 
 const one_day = Period.first_days(1)
 
@@ -72,7 +73,7 @@ test "a high block gets nothing until the low one has filled" {
 
 // A slow model of a block with its own pipe from the source, which shares no code with the real
 // one. It goes a minute at a time, and returns the liters used and the dry minutes in one day.
-fn model(lift: F64, length: F64, tank: F64, opens: Int, shuts: Int) -> (F64, Int) {
+fn lone_block(lift: F64, length: F64, tank: F64, opens: Int, shuts: Int) -> (F64, Int) {
   var low = 0.0, high = 1.0  // In cubic meters a second.
   for _ in 0..60 {
     flow = (low + high) / 2.0
@@ -107,7 +108,7 @@ test "blocks with their own pipes match the model" (seed: u32) {
     shuts = rng.between(opens + 1, 12)
     text += "\nblock b{at} zone=z{at} height={lift} length={length} tank={tank}"
     hours += " z{at}={opens}:00-{shuts}:00"
-    expected.push(model(F64(lift), F64(length), F64(tank), opens, shuts))
+    expected.push(lone_block(F64(lift), F64(length), F64(tank), opens, shuts))
   }
 
   outcome = run_camp("{text}\ntimetable t{hours}", one_day, step: 1)
@@ -116,6 +117,29 @@ test "blocks with their own pipes match the model" (seed: u32) {
     expect (F64(outcome.tanks[at].used) / 1000.0 - used).abs() <= 0.25
     expect is_near(outcome.tanks[at].dry_minutes, dry, 1)
   }
+}
+
+fn expect_same_as_model(seed: Int) {
+  var rng = random.new(seed)
+  drawn = Model.drawn(edit rng)
+  outcome = run_camp(drawn.file(), :settled, step: 60)
+  for at, day in drawn.long_run_day() {
+    // This is half of the finest share that the ranking sees.
+    tank = outcome.tanks[at]
+    slack = tank.needed / 2000
+    expect is_near(tank.used, tanks.milliliters(day.used), slack)
+    expect is_near(tank.received, tanks.milliliters(day.received), slack)
+    expect is_near(tank.level, tanks.milliliters(day.level), slack)
+    expect day.fewest_dry_hours * 60 <= tank.dry_minutes <= day.most_dry_hours * 60
+  }
+}
+
+test "blocks that share pipes match the model on the long-run day" (seed: u32) {
+  expect_same_as_model(seed)
+}
+
+test "so do a block at the very edge of the pressure, and tanks that fill very slowly" {
+  expect_same_as_model(each(4068639870, 2097191))
 }
 
 // Returns the file of a camp, and the highest ground on the way to each of its blocks.
