@@ -71,11 +71,13 @@ fn Link.tangent(self, flow: F64) -> Tangent {
 
 fn Tangent.loss(self, flow: F64) -> F64 { @offset + @slope * flow }
 
-// Moves the tangent to `flow`, and says whether it already gave the right loss there.
+// Moves the tangent to `flow`, and says whether it already gave the right loss there. At the edge
+// of the trickle, the last digit of a head can flip a flow between two tangents for ever, so the
+// slack has to cover that.
 fn Tangent.move_to(edit self, link: Link, flow: F64) -> Bool {
   assumed = @loss(flow)
   self = link.tangent(flow)
-  (@loss(flow) - assumed).abs() <= 1e-5 * @loss(flow) + 1e-9
+  (@loss(flow) - assumed).abs() <= 1e-5 * @loss(flow) + trickle_loss / 10.0
 }
 
 pub fn Network.new(head: F64, max_flow: F64) -> Network { Network { head, max_flow } }

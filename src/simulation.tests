@@ -171,6 +171,22 @@ test "in any network, volumes balance and no water runs uphill" (seed: u32, step
   }
 }
 
+test "the flows settle when a pipe's is at the very edge of a trickle" {
+  text = """
+    pumping 06:00-08:00
+    source n0 head=9000 max_flow=0.001
+    default zone=z elevation=8990 people=300 need=1000 tank=1000 inlet=0.1
+    block n1 from=n0 length=100000 diameter=5 households=100000 people=100000
+    block n2 from=n0 length=0.1 diameter=100 households=50
+    block n3 from=n2 length=100 diameter=5000 households=1 people=1 tank=0 inlet=10 elevation=-1000
+    block n4 from=n1 length=0.1 diameter=5 households=100000 need=35 tank=0
+    block n5 from=n3 length=100 diameter=5000 households=50 need=0.1 inlet=10000
+    timetable t z=06:00-08:00
+    """
+
+  expect run_camp(text, one_day, step: 60).tanks.map(tank => tank.received) == [0, 0, 7200, 0, 0]
+}
+
 fn expect_same_without_skipping(seed: Int) {
   camp = camps.parse(random_camp(seed).0)
   run = Simulation(camp, :settled, 60)
