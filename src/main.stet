@@ -3,6 +3,7 @@ import io
 import system
 import ./camps
 import ./comparison
+import ./network
 import ./report
 import ./simulation { Days, Period, Simulation, StepMinutes }
 
@@ -33,8 +34,11 @@ fn main() -> u8 {
   }
 
   period: Period = if options.from_empty is some(days) { :first_days(days) } else { :settled }
-  ranked = comparison.compare(Simulation(camp, period, options.step), options.tries) catch _ {
-    return complain(4, "the simulation didn't settle on an answer")
+  ranked = comparison.compare(Simulation(camp, period, options.step), options.tries) catch e {
+    return complain(4, match e {
+      network.Unsettled(_) => "the simulation didn't settle on an answer"
+      simulation.Unbalanced(_) => "the water pumped doesn't match the tanks' books, which is a bug"
+    })
   }
 
   io.write_stdout(report.text(camp, period, ranked)) catch e {

@@ -16,11 +16,15 @@ const max_days_to_settle = 1000
 // There's a tank for each block. `pumped` is measured at the source, apart from the tanks' counts.
 pub data Outcome { timetable: Timetable, tanks: List<Tank>, pumped: Milliliters }
 
+// More water appeared or vanished in a run than rounding can explain. Only a bug can cause this.
+pub data Unbalanced {}
+
 // A stretch of the day with one set of flows. `slot` is none while the pump is off.
 data Step { slot: Size?, minutes: Size, wanted: List<Milliliters> }
 
 // What all runs on one camp have in common.
 pub type Simulation { pub readonly camp: Camp, pub readonly period: Period, steps: List<Step> }
+  claim @steps.size <= minutes_per_day
 
 pub fn Period.days(self) -> Days {
   match self {
@@ -51,13 +55,38 @@ pub fn Simulation.run(self, timetable: Timetable) -> Outcome {
     result.tanks.size == @camp.blocks.size and result.timetable == timetable
   }
 
+  // What was pumped was used or added to a tank. That's to within a liter a day for each block, and
+  // a trillionth of the whole.
+  claim if succeeds {
+    (result.pumped - result.tanks.sum(tank => tank.used + tank.level - tank.opening)).abs()
+      <= 1000 * @camp.blocks.size * @period.days() + result.pumped / 1_000_000_000_000
+  }
+
   var all_tanks = @camp.blocks.map(block => Tank(block.capacity))
   liters = match @period {
     :settled => @run_until_settled(timetable, edit all_tanks)
     :first_days(days) => @run_days(timetable, edit all_tanks, days)
   }
 
-  Outcome { timetable, tanks: all_tanks, pumped: tanks.milliliters(liters) }
+  pumped = tanks.milliliters(liters)
+  @check_balance(pumped, all_tanks.sum(tank => tank.received))
+  prove every tank in all_tanks { tank.received == tank.used + tank.level - tank.opening }
+  prove all_tanks.sum(tank => tank.received)
+    == all_tanks.sum(tank => tank.used + tank.level - tank.opening)
+  Outcome { timetable, tanks: all_tanks, pumped }
+}
+
+// Each block's water is rounded to a milliliter in each step of pumping, and so is the total that
+// was pumped. That total is also a sum of floats, which loses the last digits of a vast one.
+fn Simulation.check_balance(self, pumped: Milliliters, received: Milliliters) {
+  claim if succeeds {
+    (pumped - received).abs()
+      <= 1000 * @camp.blocks.size * @period.days() + pumped / 1_000_000_000_000
+  }
+
+  pumping_steps = @steps.count(step => step.slot is not none) * @period.days()
+  allowed = (@camp.blocks.size * pumping_steps).ceil_div(2) + pumped / 1_000_000_000_000
+  if (pumped - received).abs() > allowed { fail Unbalanced {} }
 }
 
 // Leaves the last day's counts in the tanks, and returns its liters. A fuller tank never takes

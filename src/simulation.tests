@@ -1,4 +1,5 @@
 import random
+import ./helpers { hillside, simulation_of }
 import ./model { Model }
 
 const one_day = Period.first_days(1)
@@ -185,6 +186,37 @@ test "the flows settle when a pipe's is at the very edge of a trickle" {
     """
 
   expect run_camp(text, one_day, step: 60).tanks.map(tank => tank.received) == [0, 0, 7200, 0, 0]
+}
+
+test "a run may be off by half a milliliter for each block and step of pumping, and no more" {
+  // There are 2 blocks, and 48 steps of pumping on each of 3 days.
+  run = simulation_of(hillside, :first_days(3))
+  sign = each(1, -1)
+  expect run.check_balance(1000, 1000 + sign * 144) succeeds
+  expect run.check_balance(1000, 1000 + sign * 145) fails Unbalanced {}
+}
+
+// One end of a field's range, or a usual value.
+fn extreme(edit rng: random.Rng, name: Str, values: [Str; 3]) -> Text {
+  " {name}={values[rng.below(3)]}"
+}
+
+test "volumes balance at the ends of every range" (seed: u32, period: Period) {
+  var rng = random.new(seed), text = "pumping 06:00-08:00\nsource n0 head=9000"
+  text += extreme(edit rng, "max_flow", ["0.001", "10", "100000"])
+  for at in 1..=rng.between(1, 6) {
+    text += "\nblock n{at} from=n{rng.below(at)} zone=z"
+    text += extreme(edit rng, "elevation", ["-1000", "8990", "8999.999999999"])
+    text += extreme(edit rng, "length", ["0.1", "100", "100000"])
+    text += extreme(edit rng, "diameter", ["5", "100", "5000"])
+    text += extreme(edit rng, "households", ["1", "50", "100000"])
+    text += extreme(edit rng, "people", ["1", "300", "100000"])
+    text += extreme(edit rng, "need", ["0.1", "35", "1000"])
+    text += extreme(edit rng, "tank", ["0", "1000", "100000"])
+    text += extreme(edit rng, "inlet", ["0.1", "10", "10000"])
+  }
+
+  expect run_camp("{text}\ntimetable t z=06:00-08:00", period, step: 60) succeeds
 }
 
 fn expect_same_without_skipping(seed: Int) {
