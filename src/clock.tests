@@ -1,3 +1,5 @@
+import random
+
 fn span(text: Str) -> Span { Span.parse(text) else panic("not a span") }
 fn spans(text: Str) -> List<Span> { text.words().map(word => span(word)) }
 
@@ -38,4 +40,19 @@ test "the hours that are shown cover the same slots" (covered: [Bool; 6]) {
   slots = Slots(spans("22:00-02:00 02:00-03:00 09:15-10:15"), 60)
   expect slots.covered_by(slots.spans(covered)) == covered[..]
   expect slots.spans([true; 6]) == spans("22:00-03:00 09:15-10:15")
+}
+
+// The claims only say what's true of hours that are accepted.
+test "any run of whole slots is accepted, even past midnight" (
+  start: Minute,
+  minutes: Minutes,
+  seed: u32,
+) {
+  var rng = random.new(seed)
+  count = rng.between(1, minutes_per_day / minutes)
+  slots = Slots([Span { start, minutes: count * minutes }], minutes)
+  first = rng.below(count)
+  last = rng.between(first, count - 1)
+  hours = Span { start: slots.starts[first], minutes: (last - first + 1) * minutes }
+  expect slots.covered_by([hours]) == List.filled_by(count, slot => first <= slot <= last)
 }
