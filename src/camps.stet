@@ -16,24 +16,36 @@ pub data Block {
 }
 
 // Each block is fed by the network's outlet with the same number.
-pub data Camp {
-  network: Network,
-  blocks: List<Block>,
-  zones: List<Text>,
-  slots: Slots,
-  usage: Usage,
-  timetables: List<Timetable>,
+pub type Camp {
+  pub readonly network: Network,
+  pub readonly blocks: List<Block>,
+  pub readonly zones: List<Text>,
+  pub readonly slots: Slots,
+  pub readonly usage: Usage,
+  pub readonly timetables: List<Timetable>,
+}
+  claim @blocks.size > 0 and @blocks.size == @network.outlets.size
+  claim every block in @blocks { block.zone < @zones.size }
+  claim every i in 0..@blocks.size, j in 0..i { @blocks[i].name != @blocks[j].name }
+  claim every timetable in @timetables { timetable.fits(@zones.size, @slots.count()) }
+
+// Whether a timetable has this camp's zones and slots, and so gives every zone a slot.
+pub spec fn Camp.can_use(self, timetable: Timetable) -> Bool {
+  timetable.fits(@zones.size, @slots.count())
 }
 
 // The camp as far as it has been read. `pipes` has the pipe that ends at each named place, and none
 // for the source.
-data Layout {
+type Layout {
   network: Network,
   blocks: List<Block> = [],
   zones: List<Text> = [],
   pipes: Map<Text, Size?> = Map(),
   defaults: Map<Text, statements.Field> = Map(),
 }
+  claim @blocks.size == @network.outlets.size
+  claim every block in @blocks { block.zone < @zones.size and @pipes.has(block.name) }
+  claim every i in 0..@blocks.size, j in 0..i { @blocks[i].name != @blocks[j].name }
 
 const pipe_fields: List<Text> = ["from", "length", "diameter", "smoothness", "elevation"]
 
@@ -144,12 +156,6 @@ fn Layout.add_block(edit self, written: Statement) {
   people = line.whole_number("people", 1, 100_000)
   liters_a_minute = line.number("inlet", 0.1, 10_000.0, usual: 10.0)
   elevation = @network.pipes[pipe].elevation + line.number("height", 0.0, 100.0, usual: 0.0)
-  @network.add_outlet(
-    pipe,
-    elevation,
-    network.inlet_friction(F64(households) * liters_a_minute / 60.0),
-  )
-
   zone_name = line.field("zone").value
   @zones.push_unique(zone_name)
   @blocks.push(Block {
@@ -159,6 +165,12 @@ fn Layout.add_block(edit self, written: Statement) {
     capacity: households * milliliters(line.number("tank", 0.0, 100_000.0)),
     daily_need: people * milliliters(line.number("need", 0.1, 1000.0)),
   })
+
+  @network.add_outlet(
+    pipe,
+    elevation,
+    network.inlet_friction(F64(households) * liters_a_minute / 60.0),
+  )
 }
 
 fn read_pumping(line: Statement) -> Slots {
@@ -169,6 +181,10 @@ fn read_pumping(line: Statement) -> Slots {
 }
 
 fn read_timetables(lines: [Statement], zones: [Text], slots: Slots) -> List<Timetable> {
+  claim if succeeds {
+    every timetable in result { timetable.fits(zones.size, slots.count()) }
+  }
+
   var given = List<Timetable>()
   for line in lines {
     if line.keyword != "timetable" { continue }
@@ -184,6 +200,8 @@ fn read_timetables(lines: [Statement], zones: [Text], slots: Slots) -> List<Time
 }
 
 fn read_timetable(line: Statement, zones: [Text], slots: Slots) -> Timetable {
+  claim if succeeds { result.fits(zones.size, slots.count()) }
+
   var open = List.filled(zones.size, List.filled(slots.count(), false))
   for name, field in line.fields {
     zone = zones.find(name) else fail line.mistake("no block is in a zone called \"{name}\"")

@@ -10,6 +10,8 @@ import ./timetables { Timetable, Turn }
 data Plan { name: Text, turns: List<Turn> }
 
 fn standard_plans(camp: Camp) -> List<Plan> {
+  claim every plan in result { plan.turns.size == camp.zones.size }
+
   (zones, slots) = (camp.zones.size, camp.slots.count())
   var needs = List.filled(zones, 0)
   for block in camp.blocks { needs[block.zone] += block.daily_need }
@@ -30,6 +32,10 @@ pub fn compare(simulation: Simulation, tries: Size) -> List<Outcome> {
     }
   }
 
+  claim if succeeds {
+    every outcome in result { simulation.camp.can_use(outcome.timetable) }
+  }
+
   camp = simulation.camp
   var candidates = camp.timetables
   for plan in standard_plans(camp) {
@@ -38,7 +44,9 @@ pub fn compare(simulation: Simulation, tries: Size) -> List<Outcome> {
   }
 
   var outcomes = parallel.map(candidates, timetable => simulation.run(timetable))
+  prove every outcome in outcomes { camp.can_use(outcome.timetable) }
   fairest = ranking.rank(outcomes)[0]
+  prove outcomes.has(fairest)
   if search.improve(simulation, fairest, tries) is some(found) { outcomes.push(found) }
   ranking.rank(outcomes)
 }

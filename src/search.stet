@@ -20,7 +20,9 @@ type Change = move_start | move_end | slide | swap_turns | move_handover | clear
 
 // Tries up to `tries` timetables, and returns the fairest if it beats `start`.
 pub fn improve(simulation: Simulation, start: Outcome, tries: Size) -> Outcome? {
+  proved require simulation.camp.can_use(start.timetable)
   claim if succeeds and result is some(found) { ranking.standing(found) > ranking.standing(start) }
+  claim if succeeds and result is some(found) { simulation.camp.can_use(found.timetable) }
 
   if start.tanks.all(tank => tank.dry_minutes == 0) { return none }
   rough = Simulation(simulation.camp, simulation.period, rough_step)
@@ -29,11 +31,18 @@ pub fn improve(simulation: Simulation, start: Outcome, tries: Size) -> Outcome? 
 }
 
 fn search(simulation: Simulation, start: List<Turn>, tries: Size) -> Timetable? {
+  proved require start.size == simulation.camp.zones.size
+  claim if succeeds and result is some(found) { simulation.camp.can_use(found) }
+
   camp = simulation.camp
   var rng = random.new(seed), tried = Set<List<Turn>>()
   var fairest: Outcome? = none, base: Outcome? = none
   var batch = [start] + by_height(camp)
   loop {
+    invariant every turns in batch { turns.size == camp.zones.size }
+    invariant if fairest is some(best) { camp.can_use(best.timetable) }
+    invariant if base is some(other) { camp.can_use(other.timetable) }
+
     batch.truncate(tries - tried.size)
     if batch.is_empty() { return fairest?.timetable }
 
@@ -64,6 +73,8 @@ fn hardship(outcome: Outcome) -> F64 {
 // Zones at about the same height share pressure fairly, so these put them in groups that take
 // turns.
 fn by_height(camp: Camp) -> List<List<Turn>> {
+  claim every turns in result { turns.size == camp.zones.size }
+
   var highest = List.filled(camp.zones.size, -F64.infinity())
   for at, block in camp.blocks {
     highest[block.zone] = max(highest[block.zone], camp.network.outlets[at].elevation)
@@ -90,6 +101,8 @@ fn variations(
   tried: Set<List<Turn>>,
   edit rng: Rng,
 ) -> List<List<Turn>> {
+  claim every turns in result { turns.size == around.timetable.open.size }
+
   worst_zone = camp.blocks[ranking.worst_block(around)].zone
   var batch = List<List<Turn>>()
   for attempt in 0..100 * batch_size {

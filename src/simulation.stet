@@ -34,6 +34,8 @@ pub fn Period.days(self) -> Days {
 }
 
 pub fn Simulation.new(take camp: Camp, period: Period, step_minutes: StepMinutes) -> Simulation {
+  claim identical(result.camp, old camp) and result.period == period
+
   var steps = List<Step>(), start = 0
   for end in 1..=minutes_per_day {
     // A step is cut short where a slot begins or ends.
@@ -51,6 +53,7 @@ pub fn Simulation.new(take camp: Camp, period: Period, step_minutes: StepMinutes
 }
 
 pub fn Simulation.run(self, timetable: Timetable) -> Outcome {
+  proved require @camp.can_use(timetable)
   claim if succeeds {
     result.tanks.size == @camp.blocks.size and result.timetable == timetable
   }

@@ -9,7 +9,11 @@ pub data LeftOut { zone: Size }
 // One unbroken run of slots.
 pub data Turn { first: Size, last: Size } where first <= last
 
-// `open` has a row for each zone, and in it a Bool for each slot.
+// `open` has a row for each zone, and in it a Bool for each slot, at least one of them true.
+pub spec fn Timetable.fits(self, zone_count: Int, slot_count: Int) -> Bool {
+  @open.size == zone_count and every slots in @open { slots.size == slot_count and slots.has(true) }
+}
+
 pub fn Timetable.new(name: Str, take open: List<List<Bool>>) -> Timetable {
   claim succeeds == every slots in old open { slots.has(true) }
   claim if succeeds { result.open == old open }
@@ -19,12 +23,16 @@ pub fn Timetable.new(name: Str, take open: List<List<Bool>>) -> Timetable {
 }
 
 pub fn Timetable.of_turns(name: Str, turns: [Turn], slot_count: Size) -> Timetable {
+  claim result.fits(turns.size, slot_count)
+
   open = turns.map(turn => List.filled_by(slot_count, slot => turn.first <= slot <= turn.last))
   Timetable(name, open) catch _ { panic("a turn lies outside the pumping hours") }
 }
 
 // For each zone, the turn from its first open slot to its last.
 pub fn Timetable.turns(self) -> List<Turn> {
+  claim result.size == @open.size
+
   @open.map(slots => Turn {
     first: slots.find(true) else panic("every zone has a slot"),
     last: slots.find_last_where(is_open => is_open) else panic("every zone has a slot"),
@@ -45,6 +53,7 @@ pub fn Turn.give_up(edit self, slot: Size) {
 // Every zone is open whenever the pump runs.
 pub fn all_open(zone_count: Size, slot_count: Size) -> List<Turn> {
   require slot_count > 0
+  claim result.size == zone_count
 
   List.filled(zone_count, Turn { first: 0, last: slot_count - 1 })
 }
@@ -53,6 +62,7 @@ pub fn all_open(zone_count: Size, slot_count: Size) -> List<Turn> {
 // most weight for each slot that it has. If the slots are too few for that, neighbors share them.
 pub fn take_turns(weights: [Int], slot_count: Size) -> List<Turn> {
   require weights.size > 0 and slot_count > 0
+  claim result.size == weights.size
 
   if weights.size > slot_count {
     return List.filled_by(weights.size, zone => {
