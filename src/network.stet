@@ -111,9 +111,16 @@ pub fn Network.can_reach(self, outlet: Outlet) -> Bool {
   outlet.elevation < @head
 }
 
+// Nothing leaves by an outlet whose valves are shut.
+pub spec fn is_shut_off(flows: Flows, limits: [F64]) -> Bool {
+  flows.outlets.size == limits.size
+    and every at, limit in limits { limit > 0.0 or flows.outlets[at] == 0.0 }
+}
+
 // `limits` has the most that each outlet's valves let through. A `guess` that's close saves rounds.
 pub fn Network.solve(self, limits: [F64], guess: Flows) -> Flows {
   require limits.size == @outlets.size
+  claim if succeeds { is_shut_off(result, limits) }
 
   var pipes = List.filled_by(@pipes.size, at => @pipes[at].link.tangent(guess.pipes[at]))
   var outlets = List.filled_by(limits.size, at => @outlets[at].link.tangent(guess.outlets[at]))
@@ -135,6 +142,9 @@ pub fn Network.solve(self, limits: [F64], guess: Flows) -> Flows {
 }
 
 fn Network.solve_linear(self, limits: [F64], pipes: [Tangent], outlets: [Tangent]) -> Flows {
+  proved require limits.size == @outlets.size
+  claim is_shut_off(result, limits)
+
   // From the ends to the source, work out what each pipe would carry at any head.
   var at_source = Curve.closed(), at_end = List.filled(@pipes.size, Curve.closed())
   var at_start = List.filled(@pipes.size, Curve.closed())
@@ -161,6 +171,7 @@ fn Network.solve_linear(self, limits: [F64], pipes: [Tangent], outlets: [Tangent
 
   // Each pipe carries the sum of what leaves beyond it.
   for at, outlet in @outlets {
+    if not (limits[at] > 0.0) { continue }
     flows.outlets[at] = outlet.curve(outlets[at], limits[at]).flow_at(flows.heads[outlet.pipe])
     flows.pipes[outlet.pipe] += flows.outlets[at]
   }

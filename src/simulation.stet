@@ -19,12 +19,20 @@ pub data Outcome { timetable: Timetable, tanks: List<Tank>, pumped: Milliliters 
 // More water appeared or vanished in a run than rounding can explain. Only a bug can cause this.
 pub data Unbalanced {}
 
-// A stretch of the day with one set of flows. `slot` is none while the pump is off.
-data Step { slot: Size?, minutes: Size, wanted: List<Milliliters> }
+// The minutes `start..end` of a day, which have one set of flows. `slot` is none while the pump is
+// off.
+data Step { start: Minute, end: Size, slot: Size?, wanted: List<Milliliters> }
+
+// A step lies wholly in its slot, or wholly outside the pumping hours.
+spec fn Step.is_in(self, camp: Camp) -> Bool {
+  @start < @end <= minutes_per_day
+    and every minute in @start..@end { camp.slots.at(minute) == @slot }
+}
 
 // What all runs on one camp have in common.
 pub type Simulation { pub readonly camp: Camp, pub readonly period: Period, steps: List<Step> }
   claim @steps.size <= minutes_per_day
+  claim every step in @steps { step.is_in(@camp) }
 
 pub fn Period.days(self) -> Days {
   match self {
@@ -38,6 +46,9 @@ pub fn Simulation.new(take camp: Camp, period: Period, step_minutes: StepMinutes
 
   var steps = List<Step>(), start = 0
   for end in 1..=minutes_per_day {
+    invariant start < end and every step in steps { step.is_in(camp) }
+    invariant every minute in start..end { camp.slots.at(minute) == camp.slots.at(start) }
+
     // A step is cut short where a slot begins or ends.
     slot = camp.slots.at(start)
     if Minute.of(end) is some(next) and next % step_minutes != 0 and camp.slots.at(next) == slot {
@@ -45,7 +56,7 @@ pub fn Simulation.new(take camp: Camp, period: Period, step_minutes: StepMinutes
     }
 
     wanted = camp.blocks.map(block => camp.usage.wanted(block.daily_need, start, end))
-    steps.push(Step { slot, minutes: end - start, wanted })
+    steps.push(Step { start, end, slot, wanted })
     start = end
   }
 
@@ -95,6 +106,8 @@ fn Simulation.check_balance(self, pumped: Milliliters, received: Milliliters) {
 // Leaves the last day's counts in the tanks, and returns its liters. A fuller tank never takes
 // pressure from another, so a tank that's gaining won't stop because the others have filled.
 fn Simulation.run_until_settled(self, timetable: Timetable, edit all_tanks: [Tank]) -> F64 {
+  proved require @camp.can_use(timetable) and all_tanks.size == @camp.blocks.size
+
   for _ in 0..max_days_to_settle {
     liters = @run_day(timetable, edit all_tanks)
     if all_tanks.all(tank => has_settled(tank)) { return liters }
@@ -110,6 +123,8 @@ fn has_settled(tank: Tank) -> Bool {
 }
 
 fn Simulation.run_days(self, timetable: Timetable, edit all_tanks: [Tank], days: Days) -> F64 {
+  proved require @camp.can_use(timetable) and all_tanks.size == @camp.blocks.size
+
   var liters = 0.0
   for _ in 0..days { liters += @run_day(timetable, edit all_tanks) }
   liters
@@ -117,28 +132,56 @@ fn Simulation.run_days(self, timetable: Timetable, edit all_tanks: [Tank], days:
 
 // Returns the liters that left the source.
 fn Simulation.run_day(self, timetable: Timetable, edit all_tanks: [Tank]) -> F64 {
+  proved require @camp.can_use(timetable) and all_tanks.size == @camp.blocks.size
+
   var flows = @camp.network.at_rest(), pumped = 0.0
   for step in @steps {
-    slot = step.slot else {
-      for at, edit tank in all_tanks { tank.step(tanks.no_supply, step.wanted[at], step.minutes) }
-      continue
-    }
-
-    // A float valve shuts partway through a step, which is spread over the step as a lower flow.
-    seconds = F64(step.minutes * 60)
-    limits = List.filled_by(all_tanks.size, at => {
-      is_open = timetable.open[@camp.blocks[at].zone][slot]
-      if is_open { F64(all_tanks[at].room(step.wanted[at])) / 1000.0 / seconds } else { 0.0 }
-    })
-
-    flows = @camp.network.solve(limits, flows)
-    pumped += flows.source * seconds
-    for at, edit tank in all_tanks {
-      tank.step(@supply(at, flows, seconds), step.wanted[at], step.minutes)
-    }
+    pumped += @run_step(timetable, step, edit flows, edit all_tanks)
   }
 
   pumped
+}
+
+// Returns the liters that left the source. `flows` are those of the last step that pumped.
+fn Simulation.run_step(
+  self,
+  timetable: Timetable,
+  step: Step,
+  edit flows: Flows,
+  edit all_tanks: [Tank],
+) -> F64 {
+  proved require @camp.can_use(timetable)
+    and step.is_in(@camp)
+    and all_tanks.size == @camp.blocks.size
+
+  // A block takes in nothing unless the pump runs and its zone is open, for all of the step.
+  claim every at, block in @camp.blocks {
+    if all_tanks[at].received != (old all_tanks)[at].received {
+      every minute in step.start..step.end {
+        @camp.slots.is_covered(minute, timetable.open[block.zone])
+      }
+    }
+  }
+
+  minutes = step.end - step.start
+  slot = step.slot else {
+    for at, edit tank in all_tanks { tank.step(tanks.no_supply, step.wanted[at], minutes) }
+    return 0.0
+  }
+
+  // A float valve shuts partway through a step, which is spread over the step as a lower flow.
+  seconds = F64(minutes * 60)
+  limits = List.filled_by(all_tanks.size, at => {
+    is_open = timetable.open[@camp.blocks[at].zone][slot]
+    if is_open { F64(all_tanks[at].room(step.wanted[at])) / 1000.0 / seconds } else { 0.0 }
+  })
+
+  flows = @camp.network.solve(limits, flows)
+  for at, edit tank in all_tanks {
+    tank.step(@supply(at, flows, seconds), step.wanted[at], minutes)
+  }
+
+  flows.source * seconds
 }
 
 fn Simulation.supply(self, block: Size, flows: Flows, seconds: F64) -> Supply {
