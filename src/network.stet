@@ -27,6 +27,10 @@ pub type Network {
   pub readonly pipes: List<Pipe> = [],
   pub readonly outlets: List<Outlet> = [],
 }
+  claim every at, pipe in @pipes {
+    if pipe.parent is some(parent) { parent < at }
+  }
+  claim every outlet in @outlets { outlet.pipe < @pipes.size }
 
 // `heads` has the head at the end of each pipe, which is minus infinity if no water gets there.
 pub data Flows { source: F64, pipes: List<F64>, outlets: List<F64>, heads: List<F64> }
@@ -100,15 +104,48 @@ pub fn Network.at_rest(self) -> Flows {
   }
 }
 
+// The source's head is above the ground at the end of this pipe, and of each one on the way to it.
+spec fn Network.clears_ground(self, pipe: Size) -> Bool {
+  decreases pipe
+
+  pipe < @pipes.size
+    and @pipes[pipe].elevation < @head
+    and if @pipes[pipe].parent is some(parent) { @clears_ground(parent) }
+}
+
+// The source's head is above the outlet, and above all the ground on the way to it.
+pub spec fn Network.is_above(self, outlet: Outlet) -> Bool {
+  outlet.elevation < @head and @clears_ground(outlet.pipe)
+}
+
 // Whether the source is high enough to feed an outlet, even with every other one shut.
 pub fn Network.can_reach(self, outlet: Outlet) -> Bool {
+  claim result == @is_above(outlet)
+
   var next: Size? = outlet.pipe
   while next is some(at) {
-    if @pipes[at].elevation >= @head { return false }
+    invariant @clears_ground(outlet.pipe) == if next is some(pipe) { @clears_ground(pipe) }
+
+    if not (@pipes[at].elevation < @head) { return false }
     next = @pipes[at].parent
   }
 
   outlet.elevation < @head
+}
+
+fn Network.head_before(self, pipe: Pipe, heads: [F64]) -> F64 {
+  if pipe.parent is some(parent) { heads[parent] } else { @head }
+}
+
+// Water only gets to the end of a pipe if the head at its start is above the ground there, and it
+// never gains head on the way.
+pub spec fn Network.runs_downhill(self, heads: [F64]) -> Bool {
+  heads.size == @pipes.size and every at, pipe in @pipes {
+    if heads[at] > -F64.infinity() {
+      upstream = if pipe.parent is some(parent) { heads[parent] } else { @head }
+      heads[at] <= upstream and pipe.elevation < upstream
+    }
+  }
 }
 
 // Nothing leaves by an outlet whose valves are shut.
@@ -120,12 +157,19 @@ pub spec fn is_shut_off(flows: Flows, limits: [F64]) -> Bool {
 // `limits` has the most that each outlet's valves let through. A `guess` that's close saves rounds.
 pub fn Network.solve(self, limits: [F64], guess: Flows) -> Flows {
   require limits.size == @outlets.size
-  claim if succeeds { is_shut_off(result, limits) }
+  claim if succeeds { is_shut_off(result, limits) and @runs_downhill(result.heads) }
+
+  // An inlet only has pressure if the source is above it, and above all the ground on the way.
+  claim if succeeds {
+    every outlet in @outlets {
+      if result.heads[outlet.pipe] > outlet.elevation { @is_above(outlet) }
+    }
+  }
 
   var pipes = List.filled_by(@pipes.size, at => @pipes[at].link.tangent(guess.pipes[at]))
   var outlets = List.filled_by(limits.size, at => @outlets[at].link.tangent(guess.outlets[at]))
   for _ in 0..max_rounds {
-    flows = @solve_linear(limits, pipes, outlets)
+    var flows = @solve_linear(limits, pipes, outlets)
     var is_settled = true
     for at, pipe in @pipes {
       if not pipes[at].move_to(pipe.link, flows.pipes[at]) { is_settled = false }
@@ -135,10 +179,37 @@ pub fn Network.solve(self, limits: [F64], guess: Flows) -> Flows {
       if not outlets[at].move_to(outlet.link, flows.outlets[at]) { is_settled = false }
     }
 
-    if is_settled { return flows }
+    if is_settled {
+      @cap_heads(edit flows.heads)
+      return flows
+    }
   }
 
   fail Unsettled {}
+}
+
+// A tangent's loss can be below zero, so the rounds alone only keep to these rules within their
+// slack. This makes them exact. If it ever cut off a real flow, the run's balance would show that.
+fn Network.cap_heads(self, edit heads: [F64]) {
+  require heads.size == @pipes.size
+  claim @runs_downhill(heads)
+  claim every at, head in heads {
+    if head > -F64.infinity() { head <= @head and @clears_ground(at) }
+  }
+
+  for at, pipe in @pipes {
+    invariant every done in 0..at {
+      if heads[done] > -F64.infinity() {
+        heads[done] <= @head_before(@pipes[done], heads)
+          and @pipes[done].elevation < @head_before(@pipes[done], heads)
+          and heads[done] <= @head
+          and @clears_ground(done)
+      }
+    }
+
+    upstream = @head_before(pipe, heads)
+    heads[at] = if pipe.elevation < upstream { min(heads[at], upstream) } else { -F64.infinity() }
+  }
 }
 
 fn Network.solve_linear(self, limits: [F64], pipes: [Tangent], outlets: [Tangent]) -> Flows {

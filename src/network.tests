@@ -46,6 +46,19 @@ test "a thin pipe or a tiny pump can feed enormous inlets" {
   expect is_near(flows.source / expected, 1.0) and flows.heads[0] > 8990.0
 }
 
+test "heads that are a little too high are capped, and none is left beyond a rise" {
+  var network = Network(30.0, F64.infinity())
+  friction = pipe_friction(1000.0, 100.0, 130.0)
+  network.add_pipe(none, 0.0, friction)
+  network.add_pipe(0, 0.0, friction)
+  network.add_pipe(1, 25.0, friction)
+  network.add_pipe(2, 0.0, friction)
+
+  var heads = [30.001, 25.0, 25.001, 20.0]
+  network.cap_heads(edit heads)
+  expect heads == [30.0, 25.0, -F64.infinity(), -F64.infinity()]
+}
+
 data PipeSize { length: F64, diameter: F64 }
 
 // A network with the plain numbers that it was made from.

@@ -63,11 +63,20 @@ pub fn Simulation.new(take camp: Camp, period: Period, step_minutes: StepMinutes
   Simulation { camp, period, steps }
 }
 
+// No block that's out of the source's reach has had a drop.
+pub spec fn stay_dry(camp: Camp, all_tanks: [Tank]) -> Bool {
+  all_tanks.size == camp.blocks.size and every at, tank in all_tanks {
+    camp.network.is_above(camp.network.outlets[at]) or tank.opening + tank.received == 0
+  }
+}
+
 pub fn Simulation.run(self, timetable: Timetable) -> Outcome {
   proved require @camp.can_use(timetable)
   claim if succeeds {
     result.tanks.size == @camp.blocks.size and result.timetable == timetable
   }
+
+  claim if succeeds { stay_dry(@camp, result.tanks) }
 
   // What was pumped was used or added to a tank. That's to within a liter a day for each block, and
   // a trillionth of the whole.
@@ -107,6 +116,7 @@ fn Simulation.check_balance(self, pumped: Milliliters, received: Milliliters) {
 // pressure from another, so a tank that's gaining won't stop because the others have filled.
 fn Simulation.run_until_settled(self, timetable: Timetable, edit all_tanks: [Tank]) -> F64 {
   proved require @camp.can_use(timetable) and all_tanks.size == @camp.blocks.size
+  claim if stay_dry(@camp, old all_tanks) { stay_dry(@camp, all_tanks) }
 
   for _ in 0..max_days_to_settle {
     liters = @run_day(timetable, edit all_tanks)
@@ -124,6 +134,7 @@ fn has_settled(tank: Tank) -> Bool {
 
 fn Simulation.run_days(self, timetable: Timetable, edit all_tanks: [Tank], days: Days) -> F64 {
   proved require @camp.can_use(timetable) and all_tanks.size == @camp.blocks.size
+  claim if stay_dry(@camp, old all_tanks) { stay_dry(@camp, all_tanks) }
 
   var liters = 0.0
   for _ in 0..days { liters += @run_day(timetable, edit all_tanks) }
@@ -133,6 +144,7 @@ fn Simulation.run_days(self, timetable: Timetable, edit all_tanks: [Tank], days:
 // Returns the liters that left the source.
 fn Simulation.run_day(self, timetable: Timetable, edit all_tanks: [Tank]) -> F64 {
   proved require @camp.can_use(timetable) and all_tanks.size == @camp.blocks.size
+  claim if stay_dry(@camp, old all_tanks) { stay_dry(@camp, all_tanks) }
 
   var flows = @camp.network.at_rest(), pumped = 0.0
   for step in @steps {
@@ -163,6 +175,17 @@ fn Simulation.run_step(
     }
   }
 
+  // Nor unless the head at the end of its pipe is above its inlets.
+  claim every at, outlet in @camp.network.outlets {
+    if all_tanks[at].received != (old all_tanks)[at].received {
+      @camp.network.runs_downhill(flows.heads)
+        and flows.heads[outlet.pipe] > outlet.elevation
+        and @camp.network.is_above(outlet)
+    }
+  }
+
+  claim if stay_dry(@camp, old all_tanks) { stay_dry(@camp, all_tanks) }
+
   minutes = step.end - step.start
   slot = step.slot else {
     for at, edit tank in all_tanks { tank.step(tanks.no_supply, step.wanted[at], minutes) }
@@ -178,6 +201,13 @@ fn Simulation.run_step(
 
   flows = @camp.network.solve(limits, flows)
   for at, edit tank in all_tanks {
+    invariant every other, outlet in @camp.network.outlets {
+      all_tanks[other].opening == (old all_tanks)[other].opening
+        and (all_tanks[other].received == (old all_tanks)[other].received
+          or (timetable.open[@camp.blocks[other].zone][slot]
+            and flows.heads[outlet.pipe] > outlet.elevation))
+    }
+
     tank.step(@supply(at, flows, seconds), step.wanted[at], minutes)
   }
 
@@ -185,6 +215,11 @@ fn Simulation.run_step(
 }
 
 fn Simulation.supply(self, block: Size, flows: Flows, seconds: F64) -> Supply {
+  claim if flows.outlets[block] == 0.0 { result.volume == 0 }
+  claim if result.pressure > 0.0 {
+    flows.heads[@camp.network.outlets[block].pipe] > @camp.network.outlets[block].elevation
+  }
+
   outlet = @camp.network.outlets[block]
   Supply {
     volume: tanks.milliliters(flows.outlets[block] * seconds),

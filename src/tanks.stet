@@ -63,6 +63,7 @@ pub fn Tank.step(edit self, supply: Supply, wanted: Milliliters, minutes: Size) 
 // will go on gaining until its float valve shuts, so this skips the days that would take.
 pub fn Tank.days_later(self) -> Tank {
   claim result.capacity == @capacity and result.level >= @level
+  claim result.opening == result.level and result.received == 0 and result.needed == 0
   claim if @used < @needed or @received <= @needed { result.level == @level }
 
   is_gaining = @used == @needed and @level > @opening
