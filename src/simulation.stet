@@ -23,15 +23,29 @@ pub data Unbalanced {}
 // off.
 data Step { start: Minute, end: Size, slot: Size?, wanted: List<Milliliters> }
 
-// A step lies wholly in its slot, or wholly outside the pumping hours.
+// A step lies wholly in its slot, or wholly outside the pumping hours. It has what each block wants
+// in those minutes.
 spec fn Step.is_in(self, camp: Camp) -> Bool {
   @start < @end <= minutes_per_day
     and every minute in @start..@end { camp.slots.at(minute) == @slot }
+    and @wanted.size == camp.blocks.size
+    and every at, block in camp.blocks {
+      @wanted[at]
+        == camp.usage.wanted_before(block.daily_need, @end)
+          - camp.usage.wanted_before(block.daily_need, @start)
+    }
+}
+
+// Each step begins where the last one ended, from midnight until `end`.
+spec fn are_unbroken_until(steps: [Step], end: Int) -> Bool {
+  end == (steps.last()?.end else 0) and every at, step in steps {
+    step.start == if at == 0 { 0 } else { steps[at - 1].end }
+  }
 }
 
 // What all runs on one camp have in common.
 pub type Simulation { pub readonly camp: Camp, pub readonly period: Period, steps: List<Step> }
-  claim @steps.size <= minutes_per_day
+  claim @steps.size <= minutes_per_day and are_unbroken_until(@steps, minutes_per_day)
   claim every step in @steps { step.is_in(@camp) }
 
 pub fn Period.days(self) -> Days {
@@ -45,9 +59,13 @@ pub fn Simulation.new(take camp: Camp, period: Period, step_minutes: StepMinutes
   claim identical(result.camp, old camp) and result.period == period
 
   var steps = List<Step>(), start = 0
-  for end in 1..=minutes_per_day {
+  for end in 1..minutes_per_day + 1 {
     invariant start < end and every step in steps { step.is_in(camp) }
-    invariant every minute in start..end { camp.slots.at(minute) == camp.slots.at(start) }
+    invariant are_unbroken_until(steps, start)
+      and (end <= minutes_per_day or start == minutes_per_day)
+    invariant every minute in start..min(end, minutes_per_day) {
+      camp.slots.at(minute) == camp.slots.at(start)
+    }
 
     // A step is cut short where a slot begins or ends.
     slot = camp.slots.at(start)
@@ -63,6 +81,13 @@ pub fn Simulation.new(take camp: Camp, period: Period, step_minutes: StepMinutes
   Simulation { camp, period, steps }
 }
 
+// Each tank is its own block's, and has been asked for that block's whole need on each of the days.
+pub spec fn are_books_for(camp: Camp, days: Int, all_tanks: [Tank]) -> Bool {
+  all_tanks.size == camp.blocks.size and every at, block in camp.blocks {
+    all_tanks[at].capacity == block.capacity and all_tanks[at].needed == days * block.daily_need
+  }
+}
+
 // No block that's out of the source's reach has had a drop.
 pub spec fn stay_dry(camp: Camp, all_tanks: [Tank]) -> Bool {
   all_tanks.size == camp.blocks.size and every at, tank in all_tanks {
@@ -73,7 +98,7 @@ pub spec fn stay_dry(camp: Camp, all_tanks: [Tank]) -> Bool {
 pub fn Simulation.run(self, timetable: Timetable) -> Outcome {
   proved require @camp.can_use(timetable)
   claim if succeeds {
-    result.tanks.size == @camp.blocks.size and result.timetable == timetable
+    are_books_for(@camp, @period.days(), result.tanks) and result.timetable == timetable
   }
 
   claim if succeeds { stay_dry(@camp, result.tanks) }
@@ -115,10 +140,13 @@ fn Simulation.check_balance(self, pumped: Milliliters, received: Milliliters) {
 // Leaves the last day's counts in the tanks, and returns its liters. A fuller tank never takes
 // pressure from another, so a tank that's gaining won't stop because the others have filled.
 fn Simulation.run_until_settled(self, timetable: Timetable, edit all_tanks: [Tank]) -> F64 {
-  proved require @camp.can_use(timetable) and all_tanks.size == @camp.blocks.size
+  proved require @camp.can_use(timetable) and are_books_for(@camp, 0, all_tanks)
+  claim if succeeds { are_books_for(@camp, 1, all_tanks) }
   claim if stay_dry(@camp, old all_tanks) { stay_dry(@camp, all_tanks) }
 
   for _ in 0..max_days_to_settle {
+    invariant are_books_for(@camp, 0, all_tanks)
+
     liters = @run_day(timetable, edit all_tanks)
     if all_tanks.all(tank => has_settled(tank)) { return liters }
     for edit tank in all_tanks { tank = tank.days_later() }
@@ -133,21 +161,42 @@ fn has_settled(tank: Tank) -> Bool {
 }
 
 fn Simulation.run_days(self, timetable: Timetable, edit all_tanks: [Tank], days: Days) -> F64 {
-  proved require @camp.can_use(timetable) and all_tanks.size == @camp.blocks.size
+  proved require @camp.can_use(timetable) and are_books_for(@camp, 0, all_tanks)
+  claim if succeeds { are_books_for(@camp, days, all_tanks) }
   claim if stay_dry(@camp, old all_tanks) { stay_dry(@camp, all_tanks) }
 
   var liters = 0.0
-  for _ in 0..days { liters += @run_day(timetable, edit all_tanks) }
+  for day in 0..days {
+    invariant are_books_for(@camp, day, all_tanks)
+
+    liters += @run_day(timetable, edit all_tanks)
+  }
+
   liters
+}
+
+spec fn is_asked_for(wanted: Int, before: Tank, after: Tank) -> Bool {
+  after.capacity == before.capacity and after.needed == before.needed + wanted
 }
 
 // Returns the liters that left the source.
 fn Simulation.run_day(self, timetable: Timetable, edit all_tanks: [Tank]) -> F64 {
   proved require @camp.can_use(timetable) and all_tanks.size == @camp.blocks.size
+  claim if succeeds {
+    every at, tank in old all_tanks {
+      is_asked_for(@camp.blocks[at].daily_need, tank, all_tanks[at])
+    }
+  }
+
   claim if stay_dry(@camp, old all_tanks) { stay_dry(@camp, all_tanks) }
 
   var flows = @camp.network.at_rest(), pumped = 0.0
-  for step in @steps {
+  for done, step in @steps {
+    invariant every at, tank in old all_tanks {
+      now = if done == 0 { 0 } else { @steps[done - 1].end }
+      is_asked_for(@camp.usage.wanted_before(@camp.blocks[at].daily_need, now), tank, all_tanks[at])
+    }
+
     pumped += @run_step(timetable, step, edit flows, edit all_tanks)
   }
 
@@ -185,6 +234,10 @@ fn Simulation.run_step(
   }
 
   claim if stay_dry(@camp, old all_tanks) { stay_dry(@camp, all_tanks) }
+
+  claim if succeeds {
+    every at, tank in old all_tanks { is_asked_for(step.wanted[at], tank, all_tanks[at]) }
+  }
 
   minutes = step.end - step.start
   slot = step.slot else {
