@@ -103,6 +103,10 @@ pub fn Simulation.run(self, timetable: Timetable) -> Outcome {
 
   claim if succeeds { stay_dry(@camp, result.tanks) }
 
+  // Tanks only fill in `run_step`, whose claims say when they may, and only under this timetable.
+  claim never uses Tank.step except [Simulation.run_step]
+  claim before Simulation.run_step(timetable: used) { used == timetable }
+
   // What was pumped was used or added to a tank. That's to within a liter a day for each block, and
   // a trillionth of the whole.
   claim if succeeds {
