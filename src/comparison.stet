@@ -4,23 +4,37 @@ import ./camps { Camp }
 import ./ranking
 import ./search
 import ./simulation { Outcome, Simulation }
-import ./timetables { Timetable, Turn }
+import ./timetables { Timetable }
 
 // Our own names have a space in them, so they can't clash with the operator's.
-data Plan { name: Text, turns: List<Turn> }
-
-fn standard_plans(camp: Camp) -> List<Plan> {
-  claim every plan in result { plan.turns.size == camp.zones.size }
+fn standard_timetables(camp: Camp) -> List<Timetable> {
+  claim result.size == 3 and every timetable in result { camp.can_use(timetable) }
 
   (zones, slots) = (camp.zones.size, camp.slots.count())
   var needs = List.filled(zones, 0)
   for block in camp.blocks { needs[block.zone] += block.daily_need }
 
   [
-    Plan { name: "all open", turns: timetables.all_open(zones, slots) },
-    Plan { name: "equal turns", turns: timetables.take_turns(List.filled(zones, 1), slots) },
-    Plan { name: "turns by need", turns: timetables.take_turns(needs, slots) },
+    Timetable.of_turns("all open", timetables.all_open(zones, slots), slots),
+    Timetable.of_turns("equal turns", timetables.take_turns(List.filled(zones, 1), slots), slots),
+    Timetable.of_turns("turns by need", timetables.take_turns(needs, slots), slots),
   ]
+}
+
+// The operator's timetables, and then each standard one whose hours are new.
+fn candidates(camp: Camp) -> List<Timetable> {
+  claim every timetable in result { camp.can_use(timetable) }
+  claim camp.timetables.is_prefix_of(result)
+  claim every timetable in standard_timetables(camp) {
+    any other in result { other.open == timetable.open }
+  }
+
+  var chosen = camp.timetables
+  for timetable in standard_timetables(camp) {
+    if not chosen.any(other => other.open == timetable.open) { chosen.push(timetable) }
+  }
+
+  chosen
 }
 
 // Runs the operator's timetables and our own, and returns them with the fairest first. A search
@@ -32,21 +46,46 @@ pub fn compare(simulation: Simulation, tries: Size) -> List<Outcome> {
     }
   }
 
+  // Each outcome is what its own timetable gives, in this simulation and not the search's rough
+  // one.
   claim if succeeds {
-    every outcome in result { simulation.camp.can_use(outcome.timetable) }
+    every outcome in result { simulation.gives(outcome) }
   }
 
-  camp = simulation.camp
-  var candidates = camp.timetables
-  for plan in standard_plans(camp) {
-    timetable = Timetable.of_turns(plan.name, plan.turns, camp.slots.count())
-    if not candidates.any(other => other.open == timetable.open) { candidates.push(timetable) }
+  // All of the operator's timetables are listed, and so are the hours of every standard one.
+  claim if succeeds {
+    every timetable in simulation.camp.timetables {
+      any outcome in result { outcome.timetable == timetable }
+    }
   }
 
-  var outcomes = parallel.map(candidates, timetable => simulation.run(timetable))
-  prove every outcome in outcomes { camp.can_use(outcome.timetable) }
+  claim if succeeds {
+    every timetable in standard_timetables(simulation.camp) {
+      any outcome in result { outcome.timetable.open == timetable.open }
+    }
+  }
+
+  // If the search offers one, it comes first.
+  claim if succeeds {
+    every search.improve returned offer {
+      if offer is some(found) { result[0] == found }
+    }
+  }
+
+  var outcomes = run_all(simulation, candidates(simulation.camp))
   fairest = ranking.rank(outcomes)[0]
   prove outcomes.has(fairest)
   if search.improve(simulation, fairest, tries) is some(found) { outcomes.push(found) }
   ranking.rank(outcomes)
+}
+
+fn run_all(simulation: Simulation, all_timetables: [Timetable]) -> List<Outcome> {
+  proved require every timetable in all_timetables { simulation.camp.can_use(timetable) }
+  claim if succeeds {
+    result.size == all_timetables.size and every at, outcome in result {
+      outcome.timetable == all_timetables[at] and simulation.gives(outcome)
+    }
+  }
+
+  parallel.map(all_timetables, timetable => simulation.run(timetable))
 }

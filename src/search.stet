@@ -22,7 +22,7 @@ type Change = move_start | move_end | slide | swap_turns | move_handover | clear
 pub fn improve(simulation: Simulation, start: Outcome, tries: Size) -> Outcome? {
   proved require simulation.camp.can_use(start.timetable)
   claim if succeeds and result is some(found) { ranking.standing(found) > ranking.standing(start) }
-  claim if succeeds and result is some(found) { simulation.camp.can_use(found.timetable) }
+  claim if succeeds and result is some(found) { simulation.gives(found) }
 
   if start.tanks.all(tank => tank.dry_minutes == 0) { return none }
   rough = Simulation(simulation.camp, simulation.period, rough_step)

@@ -128,6 +128,14 @@ pub fn Simulation.run(self, timetable: Timetable) -> Outcome {
   Outcome { timetable, tanks: all_tanks, pumped }
 }
 
+// The outcome is what a run of its own timetable gives.
+pub spec fn Simulation.gives(self, outcome: Outcome) -> Bool {
+  @camp.can_use(outcome.timetable)
+    and are_books_for(@camp, @period.days(), outcome.tanks)
+    and @run(outcome.timetable) returns again
+    and again == outcome
+}
+
 // Each block's water is rounded to a milliliter in each step of pumping, and so is the total that
 // was pumped. That total is also a sum of floats, which loses the last digits of a vast one.
 fn Simulation.check_balance(self, pumped: Milliliters, received: Milliliters) {
