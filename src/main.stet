@@ -25,6 +25,14 @@ fn complain(exit_code: u8, message: Str) -> u8 {
 }
 
 fn main() -> u8 {
+  // The report is made from the whole comparison, in its order, and for the same camp and days.
+  claim before report.text(shown_camp, shown_period, shown) {
+    last comparison.compare(run, _) returned all
+      and all == shown
+      and identical(run.camp, shown_camp)
+      and run.period == shown_period
+  }
+
   options = cli.read<Options>("fair-hours") catch e { return cli.report(e) }
   bytes = io.reader_or_stdin(options.camp.path()).read_all() catch e { return complain(2, "{e}") }
   text = bytes.utf8() else return complain(1, "the camp's file isn't UTF-8 text")

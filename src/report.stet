@@ -1,7 +1,7 @@
 // Words the comparison for the operator. `ranked` always has the fairest outcome first.
 import unicode { Align }
 import ./camps { Block, Camp }
-import ./ranking
+import ./ranking { Service }
 import ./simulation { Outcome, Period }
 import ./tanks { Tank }
 
@@ -9,6 +9,10 @@ type Row = List<Text>
 type Liters = Decimal(3)
 
 pub fn text(camp: Camp, period: Period, ranked: [Outcome]) -> Text {
+  proved require every outcome in ranked {
+    camp.can_use(outcome.timetable) and simulation.are_books_for(camp, period.days(), outcome.tanks)
+  }
+
   [
     summary(camp, period),
     ranking_table(camp, period, ranked),
@@ -37,26 +41,44 @@ fn period_text(period: Period) -> Text {
 }
 
 fn ranking_table(camp: Camp, period: Period, ranked: [Outcome]) -> Text {
-  people = camp.blocks.sum(block => block.people)
-  var rows: List<Row> = [
+  headings: List<Row> = [
     ["", "Worst block", "Worst block", "Worst block", "Blocks", "Whole camp"],
     ["Timetable", "need met", "L/person", "dry hours", "short", "L/person"],
   ]
 
-  for at, outcome in ranked {
+  section(
+    "Timetables, fairest first",
+    headings + ranking_rows(camp, period, ranked),
+    left_columns: 1,
+  )
+}
+
+fn ranking_rows(camp: Camp, period: Period, ranked: [Outcome]) -> List<Row> {
+  // Each timetable has one row, in order, with the figures of its own worst-served block.
+  claim result.size == ranked.size
+  claim every at, outcome in ranked {
+    worst = ranking.worst_block(outcome)
+    result[at][0] == title(at, outcome)
+      and result[at][1] == percent(outcome.tanks[worst])
+      and result[at][2]
+        == liters_per_person(outcome.tanks[worst].used, camp.blocks[worst].people, period)
+      and result[at][3] == dry_hours(outcome.tanks[worst], period)
+  }
+
+  people = camp.blocks.sum(block => block.people)
+  List.filled_by(ranked.size, at => {
+    outcome = ranked[at]
     worst = ranking.worst_block(outcome)
     tank = outcome.tanks[worst]
-    rows.push([
+    [
       title(at, outcome),
-      "{(F64(ranking.share(tank)) / 10.0).to_fixed(1)}%",
+      percent(tank),
       liters_per_person(tank.used, camp.blocks[worst].people, period),
       dry_hours(tank, period),
       "{outcome.tanks.count(other => other.used < other.needed)}",
       liters_per_person(outcome.tanks.sum(other => other.used), people, period),
-    ])
-  }
-
-  section("Timetables, fairest first", rows, left_columns: 1)
+    ]
+  })
 }
 
 fn valve_table(camp: Camp, ranked: [Outcome]) -> Text {
@@ -69,13 +91,18 @@ fn valve_table(camp: Camp, ranked: [Outcome]) -> Text {
 }
 
 fn block_table(camp: Camp, period: Period, ranked: [Outcome]) -> Text {
-  headings: List<Row> = [
+  heading = "Liters per person and dry hours (* marks the worst served, if it goes short)"
+  section(heading, block_headings(ranked) + block_rows(camp, period, ranked), left_columns: 2)
+}
+
+fn block_headings(ranked: [Outcome]) -> List<Row> {
+  claim result.size == 2
+  claim every column, outcome in ranked { result[0][4 + column] == title(column, outcome) }
+
+  [
     ["", "", "", "Need"] + titles(ranked),
     ["Block", "Zone", "People", "L/p"] + ranked.map(_ => cell("L/p", "dry h", " ")),
   ]
-
-  heading = "Liters per person and dry hours (* marks the worst served, if it goes short)"
-  section(heading, headings + block_rows(camp, period, ranked), left_columns: 2)
 }
 
 fn block_rows(camp: Camp, period: Period, ranked: [Outcome]) -> List<Row> {
@@ -83,26 +110,29 @@ fn block_rows(camp: Camp, period: Period, ranked: [Outcome]) -> List<Row> {
   claim result.size == camp.blocks.size
   claim every at, block in camp.blocks { result[at][0] == block.name }
 
-  worst = ranked.map(outcome => ranking.standing(outcome)[0])
-  var rows = List<Row>()
-  for at, block in camp.blocks {
-    invariant every done in 0..at {
-      rows[done].size > 0 and rows[done][0] == camp.blocks[done].name
-    }
-
-    var row = describe(camp, block)
-    for column, outcome in ranked {
-      tank = outcome.tanks[at]
-      is_marked = ranking.service(tank) == worst[column] and tank.used < tank.needed
-      liters = liters_per_person(tank.used, block.people, period)
-      row.push(cell(liters, dry_hours(tank, period), if is_marked { "*" } else { " " }))
-    }
-
-    if not camp.network.can_reach(camp.network.outlets[at]) { row.push("source too low") }
-    rows.push(row)
+  // In each timetable's column, it has the figures of its own tank under that timetable.
+  claim every at, block in camp.blocks, column, outcome in ranked {
+    result[at][4 + column] == figures(block, outcome.tanks[at], period, worst_service(outcome))
   }
 
-  rows
+  worst = ranked.map(outcome => worst_service(outcome))
+  List.filled_by(camp.blocks.size, at => {
+    block = camp.blocks[at]
+    var row = describe(camp, block) + List.filled_by(
+      ranked.size,
+      column => figures(block, ranked[column].tanks[at], period, worst[column]),
+    )
+    if not camp.network.can_reach(camp.network.outlets[at]) { row.push("source too low") }
+    row
+  })
+}
+
+fn worst_service(outcome: Outcome) -> Service { ranking.standing(outcome)[0] }
+
+fn figures(block: Block, tank: Tank, period: Period, worst: Service) -> Text {
+  is_marked = ranking.service(tank) == worst and tank.used < tank.needed
+  liters = liters_per_person(tank.used, block.people, period)
+  cell(liters, dry_hours(tank, period), if is_marked { "*" } else { " " })
 }
 
 fn describe(camp: Camp, block: Block) -> Row {
@@ -143,6 +173,8 @@ fn days_text(days: Int) -> Text { days.with_noun("day", "days") }
 fn hours_text(camp: Camp, covered: [Bool]) -> Text {
   camp.slots.spans(covered).map(span => span.text()).join(",")
 }
+
+fn percent(tank: Tank) -> Text { "{(F64(ranking.share(tank)) / 10.0).to_fixed(1)}%" }
 
 fn liters_per_person(used: Int, people: Int, period: Period) -> Text {
   (F64(used) / 1000.0 / F64(people * period.days())).to_fixed(1)

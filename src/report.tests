@@ -1,5 +1,7 @@
+import random
 import ./comparison
 import ./helpers { simulation_of }
+import ./model { Model }
 
 // Under 10 m of pressure an inlet passes 10 L a minute, and each household draws 1 L a minute.
 const by_hand = """
@@ -70,4 +72,57 @@ test "every block is named exactly once" (elevations: Elevations) {
 
   report = report_of(camp_text)
   expect every at in 0..elevations.size { report.count("<{at}>") == 1 }
+}
+
+type Few = Int where 1 <= it <= 3
+
+// The words of each line below a section's headings.
+fn words_in(section_text: Str, heading_lines: Size) -> List<List<Text>> {
+  section_text.lines()[heading_lines..]
+    .map(line => line.replace("*", " ").words().map(word => copy word))
+}
+
+fn is_shown_as(word: Str, exact: F64) -> Bool {
+  word.to_float() is some(shown) and (shown - exact).abs() <= 0.05 + 1e-9
+}
+
+// This reads the printed page as an operator would, with none of the code that wrote it.
+test "the valve hours in each column give the figures in that column" (seed: u32, days: Few?) {
+  var rng = random.new(seed)
+  file = Model.drawn(edit rng).file()
+  period: Period = if days is some(count) { :first_days(count) } else { :settled }
+  run = simulation.Simulation(camps.parse(file), period, 20)
+  printed = text(run.camp, period, comparison.compare(run, tries: 8))
+  [_, ranking_text, valve_text, block_text, balance_text] =
+    printed.split_text("\n\n").list() else panic("a report has five sections")
+  (valves, blocks) = (words_in(valve_text, 2), words_in(block_text, 3))
+  expect blocks.map(row => row[0]) == run.camp.blocks.map(block => block.name)
+
+  var share_above = 100.0
+  for column, summary_row in words_in(ranking_text, 3) {
+    hours = valves.map(row => "{row[0]}={row[1 + column]}").join(" ")
+    outcome = run.run(camps.parse("{file}\ntimetable again {hours}").timetables[1])
+    var least = 100.0
+    for at, block in run.camp.blocks {
+      (tank, day_count) = (outcome.tanks[at], F64(days else 1))
+      liters = F64(tank.used) / 1000.0 / F64(block.people) / day_count
+      expect is_shown_as(blocks[at][4 + 2 * column], liters)
+      expect is_shown_as(blocks[at][5 + 2 * column], F64(tank.dry_minutes) / 60.0 / day_count)
+      least = min(least, 100.0 * liters / 35.0)
+    }
+
+    balance = words_in(balance_text, 2)[column].last_items(4).map(word => {
+      word.replace(",", "").replace(".", "").to_int() else panic("it's in liters, to three places")
+    })
+
+    (used, received) = (outcome.tanks.sum(it => it.used), outcome.tanks.sum(it => it.received))
+    expect balance == [outcome.pumped, used, received - used, outcome.pumped - received]
+
+    // A share is rounded down.
+    share = summary_row[summary_row.size - 5].trim_suffix("%")
+    expect is_shown_as(share, least - 0.05)
+    shown_share = share.to_float() else panic("it was just read")
+    expect shown_share <= share_above
+    share_above = shown_share
+  }
 }
