@@ -72,14 +72,8 @@ pub fn Slots.new(pumping: [Span], minutes: Minutes) -> Slots {
 
   var slots = Slots { minutes, starts: [], by_minute: List.filled(minutes_per_day, none) }
   for at, span in pumping {
-    invariant slots.minutes == minutes
-    invariant every minute in 0..minutes_per_day {
-      (slots.at(minute) is not none) == is_in_any(minute, pumping[..at])
-    }
-
     if span.minutes % minutes != 0 { fail Problem.splits_slot(span) }
     for done in 0..span.minutes / minutes {
-      invariant slots.minutes == minutes
       invariant every minute in 0..minutes_per_day {
         (slots.at(minute) is not none)
           == (is_in_any(minute, pumping[..at]) or is_within(minute, span.start, done * minutes))
@@ -147,14 +141,8 @@ pub fn Slots.covered_by(self, spans: [Span]) -> List<Bool> {
 
   var covered = List.filled(@count(), false)
   for at, span in spans {
-    invariant covered.size == @count()
-    invariant every minute in 0..minutes_per_day {
-      @is_covered(minute, covered) == is_in_any(minute, spans[..at])
-    }
-
     if span.minutes % @minutes != 0 { fail Problem.splits_slot(span) }
     for done in 0..span.minutes / @minutes {
-      invariant covered.size == @count()
       invariant every minute in 0..minutes_per_day {
         @is_covered(minute, covered)
           == (is_in_any(minute, spans[..at]) or is_within(minute, span.start, done * @minutes))

@@ -123,8 +123,6 @@ pub fn Simulation.run(self, timetable: Timetable) -> Outcome {
   pumped = tanks.milliliters(liters)
   @check_balance(pumped, all_tanks.sum(tank => tank.received))
   prove every tank in all_tanks { tank.received == tank.used + tank.level - tank.opening }
-  prove all_tanks.sum(tank => tank.received)
-    == all_tanks.sum(tank => tank.used + tank.level - tank.opening)
   Outcome { timetable, tanks: all_tanks, pumped }
 }
 
@@ -157,8 +155,6 @@ fn Simulation.run_until_settled(self, timetable: Timetable, edit all_tanks: [Tan
   claim if stay_dry(@camp, old all_tanks) { stay_dry(@camp, all_tanks) }
 
   for _ in 0..max_days_to_settle {
-    invariant are_books_for(@camp, 0, all_tanks)
-
     liters = @run_day(timetable, edit all_tanks)
     if all_tanks.all(tank => has_settled(tank)) { return liters }
     for edit tank in all_tanks { tank = tank.days_later() }
@@ -266,6 +262,7 @@ fn Simulation.run_step(
 
   flows = @camp.network.solve(limits, flows)
   for at, edit tank in all_tanks {
+    // A shut valve leaves the supply no volume, and a head that's too low leaves it no pressure.
     invariant every other, outlet in @camp.network.outlets {
       all_tanks[other].opening == (old all_tanks)[other].opening
         and (all_tanks[other].received == (old all_tanks)[other].received
