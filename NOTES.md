@@ -38,4 +38,5 @@
   block only if the head there reaches the ground.
 - A block is marked "source too low" if its inlet, or ground on the way to it, is at or above the
   source's head. It still counts in the ranking, where it ties and the next worst block decides.
+- Heads, elevations and the heights of inlets are rounded to a micrometer.
 - Numbers in the camp's file have ranges far wider than any camp. A message gives the range.

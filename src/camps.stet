@@ -56,6 +56,10 @@ const block_fields: List<Text> =
 const lowest_elevation = -1000.0
 const highest_elevation = 9000.0
 
+// Heights are kept to a micrometer, so that two of them are either equal or clearly apart. As
+// floats, 669.3 + 0.8 is below 670.1, and the solver can't settle on so small a gap.
+fn to_micrometer(meters: F64) -> F64 { meters.round_to(6) }
+
 pub fn parse(text: Str) -> Camp {
   lines = statements.parse(text)
   var layout = Layout(required_line(lines, "source"))
@@ -102,7 +106,7 @@ fn required_line(lines: [Statement], keyword: Str) -> Statement {
 
 fn Layout.new(source: Statement) -> Layout {
   source.allow_only(["head", "max_flow"])
-  head = source.number("head", lowest_elevation, highest_elevation)
+  head = to_micrometer(source.number("head", lowest_elevation, highest_elevation))
   max_flow = source.number("max_flow", 0.001, 100_000.0, usual: F64.infinity())
   var layout = Layout { network: Network(head, max_flow) }
   layout.pipes[source.required_subject("a name")] = none
@@ -136,7 +140,7 @@ fn Layout.add_pipe(edit self, line: Statement) -> Size {
     line.number("smoothness", 10.0, 200.0, usual: 140.0),
   )
 
-  elevation = line.number("elevation", lowest_elevation, highest_elevation)
+  elevation = to_micrometer(line.number("elevation", lowest_elevation, highest_elevation))
   pipe = @network.pipes.size
   @network.add_pipe(parent, elevation, friction)
   @pipes[name] = some(pipe)
@@ -155,7 +159,8 @@ fn Layout.add_block(edit self, written: Statement) {
   households = line.whole_number("households", 1, 100_000)
   people = line.whole_number("people", 1, 100_000)
   liters_a_minute = line.number("inlet", 0.1, 10_000.0, usual: 10.0)
-  elevation = @network.pipes[pipe].elevation + line.number("height", 0.0, 100.0, usual: 0.0)
+  height = line.number("height", 0.0, 100.0, usual: 0.0)
+  elevation = to_micrometer(@network.pipes[pipe].elevation + height)
   zone_name = line.field("zone").value
   @zones.push_unique(zone_name)
   @blocks.push(Block {

@@ -58,6 +58,12 @@ test "a block that no timetable can serve is pointed out" {
     == ["peak b 2 720.0 0.0* 24.0 0.0* 24.0 source too low"]
 }
 
+test "an inlet that's level with the source is out of reach, however its height adds up" {
+  camp_text = by_hand.replace("head=10", "head=670.1") + "\nblock peak zone=b elevation=669.3"
+  expect report_of("{camp_text} height=0.8").contains("source too low")
+  expect not report_of("{camp_text} height=0.799").contains("source too low")
+}
+
 test "no block is marked when all have enough" {
   expect report_of(by_hand.replace("need=720", "need=20")).count("*") == 1
 }

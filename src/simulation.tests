@@ -188,6 +188,23 @@ test "the flows settle when a pipe's is at the very edge of a trickle" {
   expect run_camp(text, one_day, step: 60).tanks.map(tank => tank.received) == [0, 0, 7200, 0, 0]
 }
 
+test "the flows settle when a rise is a hair below the source" {
+  text = """
+    pumping 06:00-08:00
+    source n0 head=9000 max_flow=19769.696
+    default zone=z elevation=8999 households=1 people=1 need=35 tank=1000
+    block n1 from=n0 length=12941.958 diameter=52.356 households=100000 inlet=891.251
+    default people=300 elevation=8999.999999999998
+    block n2 from=n0 length=0.121 diameter=2648.317 inlet=1023.293
+    block n3 from=n2 length=0.134 diameter=190.533 elevation=8998 people=1 tank=0 inlet=30.2
+    block n4 from=n3 length=44.259 diameter=396.251 elevation=8999 inlet=0.376
+    timetable t z=06:00-08:00
+    """
+
+  is_fed = run_camp(text, one_day, step: 60).tanks.map(tank => tank.received > 0)
+  expect is_fed == [true, false, false, false]
+}
+
 test "a run may be off by half a milliliter for each block and step of pumping, and no more" {
   // There are 2 blocks, and 48 steps of pumping on each of 3 days.
   run = simulation_of(hillside, :first_days(3))
@@ -196,9 +213,9 @@ test "a run may be off by half a milliliter for each block and step of pumping, 
   expect run.check_balance(1000, 1000 + sign * 145) fails Unbalanced {}
 }
 
-// One end of a field's range, or a usual value.
-fn extreme(edit rng: random.Rng, name: Str, values: [Str; 3]) -> Text {
-  " {name}={values[rng.below(3)]}"
+// A value at or near one end of a field's range, or a usual one.
+fn extreme(edit rng: random.Rng, name: Str, values: [Str]) -> Text {
+  " {name}={values[rng.below(values.size)]}"
 }
 
 test "volumes balance at the ends of every range" (seed: u32, period: Period) {
@@ -206,7 +223,7 @@ test "volumes balance at the ends of every range" (seed: u32, period: Period) {
   text += extreme(edit rng, "max_flow", ["0.001", "10", "100000"])
   for at in 1..=rng.between(1, 6) {
     text += "\nblock n{at} from=n{rng.below(at)} zone=z"
-    text += extreme(edit rng, "elevation", ["-1000", "8990", "8999.999999999"])
+    text += extreme(edit rng, "elevation", ["-1000", "8990", "8999.999999", "8999.999999999"])
     text += extreme(edit rng, "length", ["0.1", "100", "100000"])
     text += extreme(edit rng, "diameter", ["5", "100", "5000"])
     text += extreme(edit rng, "households", ["1", "50", "100000"])
