@@ -41,7 +41,7 @@ fn candidates(camp: Camp) -> List<Timetable> {
 // through `tries` more adds one if it's fairer still.
 pub fn compare(simulation: Simulation, tries: Size) -> List<Outcome> {
   claim if succeeds {
-    every i in 0..result.size, j in i..result.size {
+    result.size > 0 and every i in 0..result.size, j in i..result.size {
       ranking.worst_is_no_worse(result[i], result[j])
     }
   }
