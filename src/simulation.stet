@@ -247,6 +247,9 @@ fn Simulation.run_step(
     every at, tank in old all_tanks { is_asked_for(step.wanted[at], tank, all_tanks[at]) }
   }
 
+  // A step that's dry counts for its whole length.
+  claim before Tank.step(minutes: counted) { counted == step.end - step.start }
+
   minutes = step.end - step.start
   slot = step.slot else {
     for at, edit tank in all_tanks { tank.step(tanks.no_supply, step.wanted[at], minutes) }
