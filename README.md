@@ -32,7 +32,8 @@ fairer one, which it calls `best found`. That may not be the best there is.
 
 A camp of 240 blocks takes about 15 seconds on four cores, and under one with `--tries 0`. The exit
 code is 1 for a mistake in the camp's file, 2 for a wrong option or a file that can't be read, 3 if
-the report couldn't be written, and 4 if the simulation didn't settle on an answer.
+the report couldn't be written, and 4 if the simulation didn't settle on an answer or its water
+didn't balance.
 
 ## The camp's file
 
@@ -56,28 +57,44 @@ the report couldn't be written, and 4 if the simulation didn't settle on an answ
 
 ## How sure it is
 
-**Proved**
-- Each zone in a timetable has at least one slot. That a timetable has all the camp's zones is only
-  tested.
-- The block table is made with one row for each block of the camp, under its name. Printing it is
-  only tested.
-- In a step, a tank takes in nothing unless the pressure worked out for its inlet is above zero.
-- No timetable ranks above one whose worst-served block gets a larger share of its need, in whole
-  tenths of a percent.
-- Each tank's books balance to the milliliter: what it began with and received is what was used and
-  what's left. It never holds more than its size, and nobody uses more than they need.
-- Households go short only when their tank is empty, and that time always counts as dry.
+### Proved
 
-**Checked on every run**
-- A timetable of yours is refused unless it's made of whole slots while the pump runs, and a camp is
-  refused if a name is used twice. These checks are tested.
+The proofs begin with the camp as it was read from the file, and end with the cells of the report's
+tables. They're about runs that give a report. That a sound camp gets one is only tested.
+
+| What's proved | Where the proof stops |
+|-|-|
+| The slots are whole, and fill exactly the pumping hours. Every timetable that's run, yours or the program's, gives each of the camp's zones at least one of them. | Reading hours from the file, giving them to the zone that you named, and printing them. |
+| A block takes in nothing in a step unless the pump runs and its zone is open for all of that step. | That it does get water while they are, and how much. |
+| A block takes in nothing in a step unless the head at the end of its pipe is above its inlets. Heads never rise on the way from the source, and none is left beyond ground that's too high for it. So a block never gets a drop if its inlets, or ground on the way, are at or above the source's head. | How much head is lost to friction, and so whether a block that's below the source has enough left. Putting "source too low" on the right row. |
+| Each tank's books balance to the milliliter: what it began with and received is what was used and what's left. It never holds more than its block's tanks can, or less than nothing. | That the water which the tanks received is what was pumped, which is checked on every run. |
+| Each block is asked for exactly its need each day, and never uses more. Households go short only when their tank is empty, and that time always counts as dry. | How the need is spread over the hours. That the day reported on is the one that repeats in the long run. |
+| The comparison has all of your timetables, and the hours of all three standard ones. Each has the result of its own run. If the search offers a timetable, it comes first. | Which hours the standard ones have. That the search is made, and how well it does. |
+| No timetable ranks above one whose worst-served block gets a larger share of its need, in whole tenths of a percent. | How ties are broken. |
+| No two blocks have the same name. The block table has one row for each, whose figures come from that block's tank under the timetable that heads the column. The ranking has one row for each timetable, in order, with the figures of its own worst block. | Turning a tank's counts into liters per person and hours, the `*` marks, the ranking's last two columns, the tables of valve hours and of the balance, and laying out the page. |
+
+### Checked on every run
+
+- The water pumped, which is measured at the source, matches what the tanks received. It may be off
+  by half a milliliter for each block and step of pumping, and by a trillionth of the total. If it's
+  off by more, there's no report.
 - Flows are used only once each pipe and inlet agrees with its friction law.
+- A timetable of yours is refused unless it gives every zone whole slots while the pump runs, and a
+  camp is refused if a name is used twice.
 - `best found` is listed only if it beats the fairest of the others.
 
-**Only tested**
-- The pressures and flows, against sums done by hand and against the laws of flow on random networks.
-- That the water pumped matches the tanks' books, within half a milliliter for each block and step.
-- That the long-run day is the one that comes if every day before it is run.
-- How ties are broken, how well the search does, and the figures and layout of the report.
+### Only tested
+
+The rest of the table's right-hand column is only tested. These are the main tests:
+
+- Pressures and flows are compared with sums done by hand, and with the laws of flow on random networks.
+- The long-run day is compared with a slow model that has none of the program's code, and runs every
+  day until the days repeat. It has up to five blocks that share pipes, with rises and a limited
+  pump, and goes in steps of an hour. Volumes agree to 0.05% of a block's need.
+- A second model goes a minute at a time, for the first day of blocks that have their own pipes.
+- Printed reports are read back. Each column's valve hours are run again, and have to give that
+  column's figures and water balance.
+- Camps with numbers at the ends of their ranges have to settle and balance, and so does one of 240
+  blocks.
 
 None of it has been compared with measurements from a real network.
