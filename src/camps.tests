@@ -88,3 +88,13 @@ test "two timetables can't have one name" {
   twice = "\ntimetable now low=06:00-08:00 high=08:00-10:00".repeat(2)
   expect mistake_in("{small}{twice}") == (8, "there's already a timetable called \"now\"")
 }
+
+test "a # in a name doesn't hide the rest of its line" {
+  expect complaint("block C from=A elevation=1 zone=D#2 height=40")
+    == "# begins a comment, so it needs a space before it and can't be part of a name"
+}
+
+test "a comment doesn't hide the lines after a lone carriage return" {
+  expect complaint("# new blocks\rblock C from=A elevation=1 zone=low")
+    == "lines must end with LF or CR LF"
+}
