@@ -34,3 +34,23 @@ test "numbers are read within their ranges" {
   value = each("nan", "inf", "1e999", "-0.1", "9.1", "3m")
   expect parse("block a={value}")[0].number("a", 0.0, 9.0) fails Mistake { .. }
 }
+
+test "no character inside a word hides the words after it" (drawn: Char) {
+  line = "block A1 zone=low tank=9"
+  at = each(7, 12, 15, 17)
+  for inside in List.filled_by(128, code => Char(u8(code))) + [drawn] {
+    found = parse("{line[..at]}{inside}{line[at..]}") catch Mistake(_) { continue }
+    expect found.any(statement => statement.fields.has("tank") or statement.keyword == "tank=9")
+  }
+}
+
+test "a comment hides nothing that an editor shows on the next line" {
+  comment = each("# new", "default tank=9 # new", "default tank=9\t#new #1 ")
+  for ending in ["\n", "\r\n", "\r\r\n", "\n\r"] {
+    expect parse("{comment}{ending}block A1").last()?.keyword == "block"
+  }
+
+  for ending in "\r\u{b}\u{c}\u{85}\u{2028}\u{2029}".chars {
+    expect parse("{comment}{ending}block A1") fails Mistake { line: 1, .. }
+  }
+}
