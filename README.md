@@ -45,6 +45,8 @@ didn't balance.
     block C1 from=gate zone=high elevation=659 households=52 people=320 height=2
     timetable current low=06:00-09:00 high=09:00-10:00,16:00-18:00
 
+A `#` begins a comment, at the start of a line or after a space. It can't be part of a name.
+
 | Line | What it gives |
 |-|-|
 | `pumping HOURS` | When water runs, which may be past midnight. Each stretch is a whole number of slots, of `slot` minutes (60). |

@@ -1,4 +1,5 @@
 // The shape of a line in a camp file: `keyword [subject] [name=value ...] [# comment]`.
+import unicode
 
 // `line` is none for a mistake in the file as a whole.
 pub data Mistake { line: Size?, message: Text }
@@ -11,7 +12,7 @@ pub data Statement { line: Size, keyword: Text, subject: Text?, fields: Map<Text
 pub fn parse(text: Str) -> List<Statement> {
   var statements = List<Statement>()
   for index, line in text.trim_prefix("\u{feff}").lines() {
-    words = line.cut('#').0.words().list()
+    words = without_comment(index + 1, line).words().list()
     keyword = words.first() else continue
     var statement = Statement { line: index + 1, keyword, subject: none, fields: Map() }
     for at, word in words[1..] {
@@ -23,6 +24,23 @@ pub fn parse(text: Str) -> List<Statement> {
 
   statements
 }
+
+// Fails where a comment could hide something that the operator meant to be read.
+fn without_comment(line: Size, text: Str) -> Str {
+  if unicode.trim(text).chars.any(c => is_line_break(c)) {
+    fail Mistake { line, message: "lines must end with LF or CR LF" }
+  }
+
+  (before, some(_)) = text.cut('#') else return text
+  if before.chars.last() is some(c) and not c.is_space() {
+    message = "# begins a comment, so it needs a space before it and can't be part of a name"
+    fail Mistake { line, message }
+  }
+
+  before
+}
+
+fn is_line_break(c: Char) -> Bool { c is '\n'..='\r' | '\u{85}' | '\u{2028}' | '\u{2029}' }
 
 fn Statement.add(edit self, word: Str) {
   (name, some(value)) = word.cut('=') else fail @mistake("expected name=value, not \"{word}\"")
