@@ -98,3 +98,14 @@ test "a comment doesn't hide the lines after a lone carriage return" {
   expect complaint("# new blocks\rblock C from=A elevation=1 zone=low")
     == "lines must end with LF or CR LF"
 }
+
+test "a name that looks the same is the same block, zone or timetable" {
+  unseen = each("\u{200f}", "\u{200b}", "\u{a0}")
+  expect complaint("block A{unseen} from=B zone=low elevation=1")
+    == "the name \"A\" is already used"
+  expect parse("{small}\nblock C from=B zone=low{unseen} elevation=1").zones == ["low", "high"]
+
+  hours = "low=06:00-08:00 high=08:00-10:00"
+  expect mistake_in("{small}\ntimetable now {hours}\ntimetable now{unseen} {hours}")
+    == (8, "there's already a timetable called \"now\"")
+}
