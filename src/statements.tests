@@ -54,3 +54,32 @@ test "a comment hides nothing that an editor shows on the next line" {
     expect parse("{comment}{ending}block A1") fails Mistake { line: 1, .. }
   }
 }
+
+fn chars_with(property: Str) -> List<Char> {
+  ranges = unicode.property_ranges(property) else panic("Unicode has this property")
+  var found = List<Char>()
+  for pair in ranges.chunks(2) {
+    for code in pair[0]..=pair[1] {
+      found.push(Char.of(u32(code)) else panic("it's a character"))
+    }
+  }
+
+  found
+}
+
+test "a line with any character that can't be seen is read as it looks, or refused" {
+  (property, looks_like) =
+    each(("Default_Ignorable_Code_Point", ""), ("White_Space", " "), ("Cc", " "))
+  (before, after) = each(("block A", " zone=low"), ("block ", "A"), ("block A zone=low", " tank=9"))
+  for unseen in chars_with(property) {
+    if unseen == '\n' { continue }
+    found = parse("{before}{unseen}{after}") catch Mistake(_) { continue }
+    expect found == parse("{before}{looks_like}{after}")
+  }
+}
+
+test "a name can be in any script, however its letters and their direction were typed" {
+  name = each("\u{623}\u{645}\u{644}-1", "Caf\u{e9}", "\u{d55c}")
+  typed = each(copy name, unicode.nfd(name), "\u{200f}{name}\u{200e}\u{61c}")
+  expect parse("block {typed}")[0].subject == name
+}
