@@ -40,3 +40,6 @@
   source's head. It still counts in the ranking, where it ties and the next worst block decides.
 - Heads, elevations and the heights of inlets are rounded to a micrometer.
 - Numbers in the camp's file have ranges far wider than any camp. A message gives the range.
+- The camp's file is read as it looks. Invisible marks are left out, any kind of space separates
+  words, and an accented letter is the same however it was typed. Outside a comment, a control
+  character, a direction override or a soft hyphen is refused. Capitals count, so `Low` isn't `low`.

@@ -11,8 +11,9 @@ pub data Statement { line: Size, keyword: Text, subject: Text?, fields: Map<Text
 
 pub fn parse(text: Str) -> List<Statement> {
   var statements = List<Statement>()
-  for index, line in text.trim_prefix("\u{feff}").lines() {
-    words = without_comment(index + 1, line).words().list()
+  for index, line in text.lines() {
+    written = without_comment(index + 1, line)
+    words = written.words().list()
     keyword = words.first() else continue
     var statement = Statement { line: index + 1, keyword, subject: none, fields: Map() }
     for at, word in words[1..] {
@@ -26,18 +27,44 @@ pub fn parse(text: Str) -> List<Statement> {
 }
 
 // Fails where a comment could hide something that the operator meant to be read.
-fn without_comment(line: Size, text: Str) -> Str {
+fn without_comment(line: Size, text: Str) -> Text {
   if unicode.trim(text).chars.any(c => is_line_break(c)) {
     fail Mistake { line, message: "lines must end with LF or CR LF" }
   }
 
-  (before, some(_)) = text.cut('#') else return text
-  if before.chars.last() is some(c) and not c.is_space() {
+  (before, comment) = text.cut('#')
+  written = as_it_looks(line, before)
+  if comment is not none and not (written.is_empty() or written.ends_with(" ")) {
     message = "# begins a comment, so it needs a space before it and can't be part of a name"
     fail Mistake { line, message }
   }
 
-  before
+  written
+}
+
+// Editors add characters that can't be seen, above all around Arabic, and these mustn't make a
+// second name that prints like the first.
+fn as_it_looks(line: Size, text: Str) -> Text {
+  var seen = ""
+  for c in text.chars {
+    if c.is_space() {
+      seen.push(' ')
+    } else if may_mislead(c) {
+      message = "there's a hidden character, U+{Int(c).hex(4).upper_ascii()}, so retype the line"
+      fail Mistake { line, message }
+    } else if not unicode.is_default_ignorable(c) {
+      seen.push_char(c)
+    }
+  }
+
+  unicode.nfc(seen)
+}
+
+// These can't just be left out: an override can show 672 as 276, and a soft hyphen can look like a
+// minus sign.
+fn may_mislead(c: Char) -> Bool {
+  is_direction_mark = c is '\u{200e}' | '\u{200f}' | '\u{61c}'
+  c == '\u{ad}' or (c.is_unsafe_to_print() and not is_direction_mark)
 }
 
 fn is_line_break(c: Char) -> Bool { c is '\n'..='\r' | '\u{85}' | '\u{2028}' | '\u{2029}' }

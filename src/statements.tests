@@ -83,3 +83,13 @@ test "a name can be in any script, however its letters and their direction were 
   typed = each(copy name, unicode.nfd(name), "\u{200f}{name}\u{200e}\u{61c}")
   expect parse("block {typed}")[0].subject == name
 }
+
+test "a hidden character that can change how a number looks is refused, except in a comment" {
+  expect parse("source s head=\u{202e}672") fails Mistake {
+    message: "there's a hidden character, U+202E, so retype the line",
+    ..,
+  }
+
+  expect parse("source s head=\u{ad}200") fails Mistake { line: 1, .. }
+  expect parse("\u{200f}# \u{202e}\u{ad}").is_empty()
+}
