@@ -56,3 +56,8 @@ test "any run of whole slots is accepted, even past midnight" (
   hours = Span { start: slots.starts[first], minutes: (last - first + 1) * minutes }
   expect slots.covered_by([hours]) == List.filled_by(count, slot => first <= slot <= last)
 }
+
+test "a whole day that doesn't begin at midnight isn't shown as no time at all" {
+  slots = Slots(spans("06:00-18:00 18:00-06:00"), 60)
+  expect slots.spans([true; 24]).map(shown => shown.text()) == ["06:00-05:00", "05:00-06:00"]
+}
