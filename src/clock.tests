@@ -61,3 +61,19 @@ test "a whole day that doesn't begin at midnight isn't shown as no time at all" 
   slots = Slots(spans("06:00-18:00 18:00-06:00"), 60)
   expect slots.spans([true; 24]).map(shown => shown.text()) == ["06:00-05:00", "05:00-06:00"]
 }
+
+type FewSlots = Int where 2 <= it <= 6
+
+test "any hours that are shown can be pasted into a timetable" (
+  start: Minute,
+  count: FewSlots,
+  drawn: [Bool; 6],
+) {
+  minutes = minutes_per_day / each(count, 7)
+  pumping =
+    List.filled_by(count, at => Span { start: (start + at * minutes) % minutes_per_day, minutes })
+  slots = Slots(pumping, minutes)
+  covered = each(drawn, [true; 6])
+  shown = slots.spans(covered[..count]).map(part => part.text()).join(" ")
+  expect slots.covered_by(spans(shown)) == covered[..count]
+}
