@@ -43,3 +43,4 @@
 - The camp's file is read as it looks. Invisible marks are left out, any kind of space separates
   words, and an accented letter is the same however it was typed. Outside a comment, a control
   character, a direction override or a soft hyphen is refused. Capitals count, so `Low` isn't `low`.
+- Hours such as 06:00-06:00 are refused. A whole day is 00:00-24:00, or is written in two parts.

@@ -159,12 +159,15 @@ pub fn Slots.covered_by(self, spans: [Span]) -> List<Bool> {
   covered
 }
 
-// The hours of the covered slots, with each slot joined to the one before it if they touch.
+// The hours of the covered slots, with each slot joined to the one before it if they touch. A whole
+// day is left in two parts unless it begins at midnight, since 06:00-06:00 could mean no time.
 pub fn Slots.spans(self, covered: [Bool]) -> List<Span> {
   var spans = List<Span>()
   for slot, start in @starts {
     if not covered[slot] { continue }
-    if spans.last() is some(last) and last.minute(last.minutes) == start {
+    if spans.last() is some(last)
+        and last.minute(last.minutes) == start
+        and (last.start == 0 or last.minutes + @minutes < minutes_per_day) {
       spans[spans.size - 1].minutes += @minutes
     } else {
       spans.push(Span { start, minutes: @minutes })
