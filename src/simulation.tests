@@ -257,3 +257,8 @@ test "the settled day is the one that comes if no days are skipped" (seed: u32) 
 test "a tank that ran dry before it gained isn't skipped ahead" {
   expect_same_without_skipping(9461)
 }
+
+test "a household with no tank isn't dry while water is at its tap" {
+  text = one_household("00:00-24:00", 0).replace("usage 1,1,1", "usage 0,0,0")
+  expect run_camp(text, :settled).tanks[0].dry_minutes == 0
+}
