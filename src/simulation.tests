@@ -262,3 +262,21 @@ test "a household with no tank isn't dry while water is at its tap" {
   text = one_household("00:00-24:00", 0).replace("usage 1,1,1", "usage 0,0,0")
   expect run_camp(text, :settled).tanks[0].dry_minutes == 0
 }
+
+test "with no tank, the dry hours are those without water, whenever it's drawn" (seed: u32) {
+  var rng = random.new(seed)
+  weights = List.filled_by(23, _ => "{rng.below(2)}").join(",")
+  (opens, height) = (rng.between(2, 21), rng.between(8, 11))
+  shuts = rng.between(opens + 1, 22)
+  text = """
+    source tower head=10
+    pumping 02:00-22:00
+    usage {weights},1
+    default from=tower length=1 diameter=500 elevation=0 households=1 people=2 need=35
+    block A zone=z tank=0 height={height}
+    timetable t z={opens}:00-{shuts}:00
+    """
+
+  hours_with_water = if height < 10 { shuts - opens } else { 0 }
+  expect run_camp(text, :settled, step: 30).tanks[0].dry_minutes == 60 * (24 - hours_with_water)
+}
