@@ -23,7 +23,8 @@
 - Liters per person are what households drew, and not what went into their tanks.
 - Households never draw more than their need, and don't make up later for what they missed.
 - A step is dry if the tank has nothing to give, or too little for what's wanted. So dry hours can be
-  long by up to a step for each dry spell.
+  long by up to a step for each dry spell. A block with no tanks isn't dry while its zone is open,
+  its inlets have pressure and it gets all that it wants, even if that's nothing.
 - Shares of need are compared in whole tenths of a percent. A tie goes to the block's fewer dry
   minutes, then to the next worst block, and at last to the operator's timetables, in their order.
 - Several zones may be open in one slot, and a slot may have none open.

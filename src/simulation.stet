@@ -256,16 +256,17 @@ fn Simulation.run_step(
     return 0.0
   }
 
+  is_open = @camp.blocks.map(block => timetable.open[block.zone][slot])
+
   // A float valve shuts partway through a step, which is spread over the step as a lower flow.
   seconds = F64(minutes * 60)
   limits = List.filled_by(all_tanks.size, at => {
-    is_open = timetable.open[@camp.blocks[at].zone][slot]
-    if is_open { F64(all_tanks[at].room(step.wanted[at])) / 1000.0 / seconds } else { 0.0 }
+    if is_open[at] { F64(all_tanks[at].room(step.wanted[at])) / 1000.0 / seconds } else { 0.0 }
   })
 
   flows = @camp.network.solve(limits, flows)
   for at, edit tank in all_tanks {
-    // A shut valve leaves the supply no volume, and a head that's too low leaves it no pressure.
+    // A shut valve leaves the supply no pressure, and so does a head that's too low.
     invariant every other, outlet in @camp.network.outlets {
       all_tanks[other].opening == (old all_tanks)[other].opening
         and (all_tanks[other].received == (old all_tanks)[other].received
@@ -273,7 +274,8 @@ fn Simulation.run_step(
             and flows.heads[outlet.pipe] > outlet.elevation))
     }
 
-    tank.step(@supply(at, flows, seconds), step.wanted[at], minutes)
+    supply = if is_open[at] { @supply(at, flows, seconds) } else { tanks.no_supply }
+    tank.step(supply, step.wanted[at], minutes)
   }
 
   flows.source * seconds

@@ -48,10 +48,16 @@ pub fn Tank.step(edit self, supply: Supply, wanted: Milliliters, minutes: Size) 
   claim if @used < old @used + wanted { @level == 0 and @dry_minutes == old @dry_minutes + minutes }
   claim if @level > 0 { @dry_minutes == old @dry_minutes }
 
+  // So does time with no water stored and no pressure, even if none is wanted.
+  claim if old @level == 0 and not (supply.pressure > 0.0) {
+    @dry_minutes == old @dry_minutes + minutes
+  }
+
   inflow = if supply.pressure > 0.0 { min(supply.volume, @room(wanted)) } else { 0 }
   available = @level + inflow
   drawn = min(wanted, available)
-  if available == 0 or drawn < wanted { @dry_minutes += minutes }
+  has_water = available > 0 or (@capacity == 0 and supply.pressure > 0.0)
+  if not has_water or drawn < wanted { @dry_minutes += minutes }
   @received += inflow
   @needed += wanted
   @used += drawn
