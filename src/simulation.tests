@@ -280,3 +280,11 @@ test "with no tank, the dry hours are those without water, whenever it's drawn" 
   hours_with_water = if height < 10 { shuts - opens } else { 0 }
   expect run_camp(text, :settled, step: 30).tanks[0].dry_minutes == 60 * (24 - hours_with_water)
 }
+
+test "the settled day begins with the last drops that the day before left" {
+  // A tenth of a liter is left at midnight, and nobody draws it until 03:00.
+  text = one_household("23:00-24:00", 0)
+    .replace("tank=0", "tank=0.1")
+    .replace("usage 1,1,1", "usage 0,0,0")
+  expect run_camp(text, :settled).tanks[0].dry_minutes == 20 * 60
+}
