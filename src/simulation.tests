@@ -288,3 +288,22 @@ test "the settled day begins with the last drops that the day before left" {
     .replace("usage 1,1,1", "usage 0,0,0")
   expect run_camp(text, :settled).tanks[0].dry_minutes == 20 * 60
 }
+
+test "the days after the settled one have the same dry hours" (seed: u32) {
+  var rng = random.new(seed)
+  weights = List.filled_by(23, _ => "{rng.below(2)}").join(",")
+  text = """
+    source tower head=10
+    pumping {rng.below(23)}:00-{rng.between(23, 24)}:00
+    usage {weights},1
+    default from=tower length=1 diameter=500 elevation=0 households=1 need=35
+    block A zone=z people={rng.between(1, 50)} tank={F64(10).powi(rng.between(-3, 3))}
+    """
+
+  run = Simulation(camps.parse(text), :settled, 60)
+  timetable = Timetable("t", [List.filled(run.camp.slots.count(), true)])
+  settled = run.run(timetable).tanks[0]
+  var later = [settled]
+  for _ in 0..2 { _ = run.run_day(timetable, edit later) }
+  expect later[0].dry_minutes == 3 * settled.dry_minutes
+}
