@@ -163,8 +163,10 @@ fn Simulation.run_until_settled(self, timetable: Timetable, edit all_tanks: [Tan
   fail network.Unsettled {}
 }
 
-// The slack is a tenth of the finest share that the ranking sees, and a little for rounding.
+// The slack is a tenth of the finest share that the ranking sees, and a little for rounding. A tank
+// that began empty gets none, since a few drops keep it from being dry until someone draws them.
 fn has_settled(tank: Tank) -> Bool {
+  if tank.opening == 0 and tank.level > 0 { return false }
   (tank.days_later().level - tank.opening).abs() <= tank.needed / 10_000 + 10
 }
 
