@@ -307,3 +307,20 @@ test "the days after the settled one have the same dry hours" (seed: u32) {
   for _ in 0..2 { _ = run.run_day(timetable, edit later) }
   expect later[0].dry_minutes == 3 * settled.dry_minutes
 }
+
+// The pump could meet every need, but each block gets nothing until all those below it are full.
+fn expect_staircase_fills(block_count: Int, opens: Int) {
+  hours = "{opens}:00-{opens + 1}:00"
+  var text = """
+    source n0 head=900 max_flow={F64(block_count) / 100.0}
+    pumping {hours}
+    default zone=z length=10 diameter=400 households=1 people=1 need=35 tank=100000 inlet=10000
+    """
+
+  for at in 1..=block_count { text += "\nblock n{at} from=n{at / 2} elevation={at}" }
+
+  outcome = run_camp("{text}\ntimetable t z={hours}", :settled, step: 60)
+  expect outcome.tanks.all(tank => tank.dry_minutes == 0)
+}
+
+test "600 blocks settle, though they fill one after another" { expect_staircase_fills(600, 6) }
