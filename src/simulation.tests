@@ -324,3 +324,7 @@ fn expect_staircase_fills(block_count: Int, opens: Int) {
 }
 
 test "600 blocks settle, though they fill one after another" { expect_staircase_fills(600, 6) }
+
+test "so does any number of them, whenever the pump runs" {
+  expect_staircase_fills(each(1, 30, 800), each(0, 23))
+}
