@@ -11,8 +11,6 @@ pub type StepMinutes = Int where 1 <= it <= 60
 // What's reported on: the day that repeats in the long run, or the first days from empty tanks.
 pub type Period = settled | first_days(Days)
 
-const max_days_to_settle = 1000
-
 // There's a tank for each block. `pumped` is measured at the source, apart from the tanks' counts.
 pub data Outcome { timetable: Timetable, tanks: List<Tank>, pumped: Milliliters }
 
@@ -154,7 +152,7 @@ fn Simulation.run_until_settled(self, timetable: Timetable, edit all_tanks: [Tan
   claim if succeeds { are_books_for(@camp, 1, all_tanks) }
   claim if stay_dry(@camp, old all_tanks) { stay_dry(@camp, all_tanks) }
 
-  for _ in 0..max_days_to_settle {
+  for _ in 0..max_days_to_settle(all_tanks.size) {
     liters = @run_day(timetable, edit all_tanks)
     if all_tanks.all(tank => has_settled(tank)) { return liters }
     for edit tank in all_tanks { tank = tank.days_later() }
@@ -162,6 +160,9 @@ fn Simulation.run_until_settled(self, timetable: Timetable, edit all_tanks: [Tan
 
   fail network.Unsettled {}
 }
+
+// Blocks may fill one after another, and each then takes a few days.
+fn max_days_to_settle(block_count: Size) -> Int { 1000 + 10 * block_count }
 
 // The slack is a tenth of the finest share that the ranking sees, and a little for rounding. A tank
 // that began empty gets none, since a few drops keep it from being dry until someone draws them.
