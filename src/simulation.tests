@@ -205,6 +205,21 @@ test "the flows settle when a rise is a hair below the source" {
   expect is_fed == [true, false, false, false]
 }
 
+test "the flows settle when a wide pipe crosses a rise just below a high source" {
+  text = """
+    pumping 07:30-21:00 slot=30
+    source n0 head=9000
+    default zone=z need=1000
+    block n1 from=n0 elevation=8000 length=6000 diameter=600 smoothness=40 households=100000 people=400 need=3.73 tank=1000
+    block n2 from=n1 elevation=8999.999998 length=0.4 diameter=5000 households=5000 people=600 tank=100000
+    block n3 from=n2 elevation=8990 length=0.2 diameter=5 households=20 people=1 tank=0
+    timetable t z=07:30-21:00
+    """
+
+  expect run_camp(text, :settled, step: 30).tanks.map(tank => tank.received > 0)
+    == [true, false, true]
+}
+
 test "a run may be off by half a milliliter for each block and step of pumping, and no more" {
   // There are 2 blocks, and 48 steps of pumping on each of 3 days.
   run = simulation_of(hillside, :first_days(3))
