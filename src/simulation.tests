@@ -220,6 +220,30 @@ test "the flows settle when a wide pipe crosses a rise just below a high source"
     == [true, false, true]
 }
 
+// A value from anywhere in a range, with each power of ten as likely as another.
+fn spread(edit rng: random.Rng, low: F64, high: F64) -> F64 {
+  (low * (high / low).pow(rng.float())).round_to(6)
+}
+
+// The seed gives the camp's shape, with ground from a micrometer to 100 m below the source.
+fn camp_below(head: F64, seed: Int) -> Text {
+  var rng = random.new(seed), text = "pumping 06:00-18:00\nsource n0 head={head}"
+  for at in 1..=rng.between(2, 6) {
+    text += "\nblock n{at} from=n{rng.below(at)} zone=z"
+    text += " elevation={head - spread(edit rng, 1e-6, 100.0)}"
+    text += " length={spread(edit rng, 0.1, 1e5)} diameter={spread(edit rng, 5.0, 5000.0)}"
+    text += " need={spread(edit rng, 0.1, 1000.0)} tank={spread(edit rng, 0.001, 1e5)}"
+    text += " households={10.pow(rng.below(6))} people={10.pow(rng.below(6))}"
+  }
+
+  "{text}\ntimetable t z=06:00-18:00"
+}
+
+test "a camp settles on the same answer at any height above the sea" (seed: u32) {
+  expect run_camp(camp_below(each(-400.0, 672.3, 9000.0), seed), :settled, step: 60)
+    == run_camp(camp_below(0.0, seed), :settled, step: 60)
+}
+
 test "a run may be off by half a milliliter for each block and step of pumping, and no more" {
   // There are 2 blocks, and 48 steps of pumping on each of 3 days.
   run = simulation_of(hillside, :first_days(3))
