@@ -15,7 +15,9 @@ pub data Block {
   daily_need: Milliliters,
 }
 
-// Each block is fed by the network's outlet with the same number.
+// Each block is fed by the network's outlet with the same number. The network's heights are
+// measured from the source's head, so that the solver spends none of a float's digits on the
+// altitude.
 pub type Camp {
   pub readonly network: Network,
   pub readonly blocks: List<Block>,
@@ -37,6 +39,7 @@ pub spec fn Camp.can_use(self, timetable: Timetable) -> Bool {
 // The camp as far as it has been read. `pipes` has the pipe that ends at each named place, and none
 // for the source.
 type Layout {
+  source_head: F64,
   network: Network,
   blocks: List<Block> = [],
   zones: List<Text> = [],
@@ -108,7 +111,7 @@ fn Layout.new(source: Statement) -> Layout {
   source.allow_only(["head", "max_flow"])
   head = to_micrometer(source.number("head", lowest_elevation, highest_elevation))
   max_flow = source.number("max_flow", 0.001, 100_000.0, usual: F64.infinity())
-  var layout = Layout { network: Network(head, max_flow) }
+  var layout = Layout { source_head: head, network: Network(0.0, max_flow) }
   layout.pipes[source.required_subject("a name")] = none
   layout
 }
@@ -140,7 +143,8 @@ fn Layout.add_pipe(edit self, line: Statement) -> Size {
     line.number("smoothness", 10.0, 200.0, usual: 140.0),
   )
 
-  elevation = to_micrometer(line.number("elevation", lowest_elevation, highest_elevation))
+  ground = to_micrometer(line.number("elevation", lowest_elevation, highest_elevation))
+  elevation = to_micrometer(ground - @source_head)
   pipe = @network.pipes.size
   @network.add_pipe(parent, elevation, friction)
   @pipes[name] = some(pipe)

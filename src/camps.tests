@@ -28,12 +28,12 @@ test "a camp is read, with defaults for what a line leaves out" {
     Block { name: "B", zone: 1, people: 60, capacity: 5000, daily_need: 2_100_000 },
   ]
 
-  var expected = Network(30.0, F64.infinity())
-  expected.add_pipe(none, 2.0, network.pipe_friction(100.0, 50.0, 140.0))
-  expected.add_pipe(0, 1.0, network.pipe_friction(100.0, 50.0, 140.0))
-  expected.add_pipe(1, 20.0, network.pipe_friction(100.0, 50.0, 100.0))
-  expected.add_outlet(1, 1.0, network.inlet_friction(100.0 / 60.0))
-  expected.add_outlet(2, 22.5, network.inlet_friction(1.0))
+  var expected = Network(0.0, F64.infinity())
+  expected.add_pipe(none, -28.0, network.pipe_friction(100.0, 50.0, 140.0))
+  expected.add_pipe(0, -29.0, network.pipe_friction(100.0, 50.0, 140.0))
+  expected.add_pipe(1, -10.0, network.pipe_friction(100.0, 50.0, 100.0))
+  expected.add_outlet(1, -29.0, network.inlet_friction(100.0 / 60.0))
+  expected.add_outlet(2, -7.5, network.inlet_friction(1.0))
   expect camp.network == expected
 }
 
