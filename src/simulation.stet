@@ -93,6 +93,11 @@ pub spec fn stay_dry(camp: Camp, all_tanks: [Tank]) -> Bool {
   }
 }
 
+// The tank ends a day with what it began with, to within a ten-thousandth of its need and 10 mL.
+spec fn ends_as_it_began(tank: Tank) -> Bool {
+  (tank.level - tank.opening).abs() <= tank.needed / 10_000 + 10
+}
+
 pub fn Simulation.run(self, timetable: Timetable) -> Outcome {
   proved require @camp.can_use(timetable)
   claim if succeeds {
@@ -100,6 +105,13 @@ pub fn Simulation.run(self, timetable: Timetable) -> Outcome {
   }
 
   claim if succeeds { stay_dry(@camp, result.tanks) }
+
+  // No block's figures rest on water that was in its tanks from the start, and was never replaced.
+  claim if succeeds {
+    every tank in result.tanks {
+      if @period is :settled { ends_as_it_began(tank) } else { tank.opening == 0 }
+    }
+  }
 
   // Tanks only fill in `run_step`, whose claims say when they may, and only under this timetable.
   claim never uses Tank.step except [Simulation.run_step]
@@ -150,6 +162,10 @@ fn Simulation.check_balance(self, pumped: Milliliters, received: Milliliters) {
 fn Simulation.run_until_settled(self, timetable: Timetable, edit all_tanks: [Tank]) -> F64 {
   proved require @camp.can_use(timetable) and are_books_for(@camp, 0, all_tanks)
   claim if succeeds { are_books_for(@camp, 1, all_tanks) }
+  claim if succeeds {
+    every tank in all_tanks { ends_as_it_began(tank) }
+  }
+
   claim if stay_dry(@camp, old all_tanks) { stay_dry(@camp, all_tanks) }
 
   for _ in 0..max_days_to_settle(all_tanks.size) {
@@ -174,6 +190,10 @@ fn has_settled(tank: Tank) -> Bool {
 fn Simulation.run_days(self, timetable: Timetable, edit all_tanks: [Tank], days: Days) -> F64 {
   proved require @camp.can_use(timetable) and are_books_for(@camp, 0, all_tanks)
   claim if succeeds { are_books_for(@camp, days, all_tanks) }
+  claim if succeeds {
+    every at, tank in old all_tanks { all_tanks[at].opening == tank.opening }
+  }
+
   claim if stay_dry(@camp, old all_tanks) { stay_dry(@camp, all_tanks) }
 
   var liters = 0.0
@@ -187,7 +207,9 @@ fn Simulation.run_days(self, timetable: Timetable, edit all_tanks: [Tank], days:
 }
 
 spec fn is_asked_for(wanted: Int, before: Tank, after: Tank) -> Bool {
-  after.capacity == before.capacity and after.needed == before.needed + wanted
+  after.capacity == before.capacity
+    and after.opening == before.opening
+    and after.needed == before.needed + wanted
 }
 
 // Returns the liters that left the source.
