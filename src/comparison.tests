@@ -17,3 +17,9 @@ test "all of the operator's timetables are kept, and ours only if they differ" {
   expect ranked_names("{hillside}\ntimetable b {hours}\ntimetable a {hours}")
     == ["b", "a", "all open"]
 }
+
+test "a zone's turn is for the need of all its blocks" {
+  camp = camps.parse("{hillside}\nblock pond from=fork zone=low elevation=0 people=200")
+  expect standard_timetables(camp)[2].open
+    == [[true, true, true, false], [false, false, false, true]]
+}

@@ -68,6 +68,16 @@ test "no block is marked when all have enough" {
   expect report_of(by_hand.replace("need=720", "need=20")).count("*") == 1
 }
 
+test "of two blocks that are dry all day, only the one with less water is marked" {
+  camp_text =
+    "{by_hand}\nblock drip zone=a elevation=0 inlet=0.5\nblock drop zone=a elevation=0 inlet=0.2"
+  marked = report_of(camp_text).lines().filter_map(line => {
+    if line.contains("*  24.0") { copy line.cut(' ').0 } else { none }
+  })
+
+  expect marked == ["drop"]
+}
+
 type Elevations = List<u8> where it.size <= 12  // test/large.sh has a large camp.
 
 test "every block is named exactly once" (elevations: Elevations) {
@@ -103,6 +113,7 @@ test "the valve hours in each column give the figures in that column" (seed: u32
     printed.split_text("\n\n").list() else panic("a report has five sections")
   (valves, blocks) = (words_in(valve_text, 2), words_in(block_text, 3))
   expect blocks.map(row => row[0]) == run.camp.blocks.map(block => block.name)
+  expect blocks.all(row => file.contains("block {row[0]} zone={row[1]} "))
 
   var share_above = 100.0
   for column, summary_row in words_in(ranking_text, 3) {
@@ -123,6 +134,11 @@ test "the valve hours in each column give the figures in that column" (seed: u32
 
     (used, received) = (outcome.tanks.sum(it => it.used), outcome.tanks.sum(it => it.received))
     expect balance == [outcome.pumped, used, received - used, outcome.pumped - received]
+
+    person_days = run.camp.blocks.sum(block => block.people) * (days else 1)
+    [short, whole_camp] = summary_row.last_items(2) else panic("the ranking has more columns")
+    expect short.to_int() == outcome.tanks.count(it => it.used != it.needed)
+    expect is_shown_as(whole_camp, F64(used) / 1000.0 / F64(person_days))
 
     // A share is rounded down.
     share = summary_row[summary_row.size - 5].trim_suffix("%")
