@@ -10,6 +10,14 @@
   We report on the day that repeats in the long run, unless `--from-empty` asks for the first days.
 - **Can a rotation last longer than a day?** We assume not, since the spec speaks of part of the
   day. Every timetable repeats daily.
+- **Is an empty tank dry while a trickle runs through it?** We say so, if the trickle is less than
+  what's wanted. So a block that gets 99% of its need around the clock has 24 dry hours. The
+  alternative is to count only the part of each step that went unmet, here a quarter of an hour.
+- **Should names that only look alike be refused?** Latin and Cyrillic A, or Arabic and Persian yeh,
+  make different names. The alternative is to refuse one that could be mistaken for another.
+- **Will names be written in Arabic?** They're accepted, but the report has no direction marks, so a
+  viewer that lays out right-to-left text may reverse the columns after one. The alternative is to
+  add marks, which some terminals show as boxes.
 
 ## Rules that must always hold
 1. Every zone gets water in whole time slots, at least one a day, and only while the pump runs.
@@ -32,6 +40,7 @@
   earlier standard one.
 - In `equal turns` and `turns by need`, zones go in the order that the file first names them. If
   there are more zones than slots, neighbors in that order share a slot.
+- Turns go through the pumping hours in the order that they're written, and not by the clock.
 - The search gives each zone one unbroken run of slots, and the same input always gets the same report.
 - A block's households are alike, and all at its elevation.
 - A zone's valve shuts off only its blocks' tanks. Water still passes by to other zones.

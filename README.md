@@ -68,18 +68,20 @@ tables. They're about runs that give a report. That a sound camp gets one is onl
 |-|-|
 | The slots are whole, and fill exactly the pumping hours. Every timetable that's run, yours or the program's, gives each of the camp's zones at least one of them. | Reading hours from the file, giving them to the zone that you named, and printing them. |
 | A block takes in nothing in a step unless the pump runs and its zone is open for all of that step. | That it does get water while they are, and how much. |
-| A block takes in nothing in a step unless the head at the end of its pipe is above its inlets. Heads never rise on the way from the source, and none is left beyond ground that's too high for it. So a block never gets a drop if its inlets, or ground on the way, are at or above the source's head. | How much head is lost to friction, and so whether a block that's below the source has enough left. Putting "source too low" on the right row. |
+| A block takes in nothing in a step unless the head at the end of its pipe is above its inlets. Heads never rise on the way from the source, and none is left beyond ground that's too high for it. So a block never gets a drop if its inlets, or ground on the way, are at or above the source's head. | How much head is lost to friction, and so whether a block that's below the source has enough left. That the pump keeps to its `max_flow`. Putting "source too low" on the right row. |
 | Each tank's books balance to the milliliter: what it began with and received is what was used and what's left. It never holds more than its block's tanks can, or less than nothing. | That the water which the tanks received is what was pumped, which is checked on every run. |
-| Each block is asked for exactly its need each day, and never uses more. Households go short only when their tank is empty, and that time always counts as dry. | How the need is spread over the hours. That the day reported on is the one that repeats in the long run. |
+| Each block is asked for exactly its need each day, and never uses more. Households go short only when their tank is empty, and that time always counts as dry. | How the need is spread over the hours. |
+| With `--from-empty`, every tank begins empty. Without it, every tank ends the day with what it began with, to within 0.01% of its block's daily need plus 10 mL. | That this is the day which the camp comes to in the long run, and that later days have the same dry hours. Reading the option. |
 | The comparison has all of your timetables, and the hours of all three standard ones. Each has the result of its own run. If the search offers a timetable, it comes first. | Which hours the standard ones have. That the search is made, and how well it does. |
 | No timetable ranks above one whose worst-served block gets a larger share of its need, in whole tenths of a percent. | How ties are broken. |
-| No two blocks have the same name. The block table has one row for each, whose figures come from that block's tank under the timetable that heads the column. The ranking has one row for each timetable, in order, with the figures of its own worst block. | Turning a tank's counts into liters per person and hours, the `*` marks, the ranking's last two columns, the tables of valve hours and of the balance, and laying out the page. |
+| No two blocks have exactly the same name. The block table has one row for each, whose figures come from that block's tank under the timetable that heads the column. The ranking has one row for each timetable, in order, with the figures of its own worst block. | That invisible characters can't make a second name. Turning a tank's counts into liters per person and hours, the `*` marks, the ranking's last two columns, the tables of valve hours and of the balance, and laying out the page. |
 
 ### Checked on every run
 
-- The water pumped, which is measured at the source, matches what the tanks received. It may be off
-  by half a milliliter for each block and step of pumping, and by a trillionth of the total. If it's
-  off by more, there's no report.
+- The water pumped matches what the tanks received. It may be off by half a milliliter for each block
+  and step of pumping, and by a trillionth of the total. If it's off by more, there's no report.
+  What's pumped is the sum of the flows that the solver sends to the blocks, so this catches water
+  that's lost or added at a tank, but not a wrong flow.
 - Flows are used only once each pipe and inlet agrees with its friction law.
 - A timetable of yours is refused unless it gives every zone whole slots while the pump runs, and a
   camp is refused if a name is used twice.
@@ -97,6 +99,6 @@ The rest of the table's right-hand column is only tested. These are the main tes
 - Printed reports are read back. Each column's valve hours are run again, and have to give that
   column's figures and water balance.
 - Camps with numbers at the ends of their ranges have to settle and balance, and so does one of 240
-  blocks.
+  blocks. A camp has to give the same answer at any height above the sea.
 
 None of it has been compared with measurements from a real network.

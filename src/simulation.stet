@@ -11,7 +11,7 @@ pub type StepMinutes = Int where 1 <= it <= 60
 // What's reported on: the day that repeats in the long run, or the first days from empty tanks.
 pub type Period = settled | first_days(Days)
 
-// There's a tank for each block. `pumped` is measured at the source, apart from the tanks' counts.
+// There's a tank for each block. `pumped` adds up the solver's flows, apart from the tanks' counts.
 pub data Outcome { timetable: Timetable, tanks: List<Tank>, pumped: Milliliters }
 
 // More water appeared or vanished in a run than rounding can explain. Only a bug can cause this.
@@ -113,7 +113,7 @@ pub fn Simulation.run(self, timetable: Timetable) -> Outcome {
     }
   }
 
-  // Tanks only fill in `run_step`, whose claims say when they may, and only under this timetable.
+  // Tanks only receive water in `run_step`, whose claims say when, and only under this timetable.
   claim never uses Tank.step except [Simulation.run_step]
   claim before Simulation.run_step(timetable: used) { used == timetable }
 
