@@ -1,40 +1,37 @@
 # Notes
 
 ## Open questions
-- **Who is "worst served" when needs differ?** We take the block that gets the smallest share of its
-  own daily need. Where every block has the same need, that's the one with the fewest liters per
-  person.
-- **Who writes the timetables?** The spec doesn't list them among the operator's inputs. So the
-  command makes some of its own, and compares them with any that the operator gives.
-- **Which days are compared?** Large tanks take weeks to fill, and the ranking can change meanwhile.
-  We report on the day that repeats in the long run, unless `--from-empty` asks for the first days.
-- **Can a rotation last longer than a day?** We assume not, since the spec speaks of part of the
-  day. Every timetable repeats daily.
-- **Is an empty tank dry while a trickle runs through it?** We say so, if the trickle is less than
-  what's wanted. So a block that gets 99% of its need around the clock has 24 dry hours. The
-  alternative is to count only the part of each step that went unmet, here a quarter of an hour.
-- **Should names that only look alike be refused?** Latin and Cyrillic A, or Arabic and Persian yeh,
-  make different names. The alternative is to refuse one that could be mistaken for another.
-- **Will names be written in Arabic?** They're accepted, but the report has no direction marks, so a
-  viewer that lays out right-to-left text may reverse the columns after one. The alternative is to
-  add marks, which some terminals show as boxes.
+None.
 
 ## Rules that must always hold
-1. Every zone gets water in whole time slots, at least one a day, and only while the pump runs.
+1. Every zone gets piped water in whole time slots, at least one a day, and only while the pump runs.
 2. Every block is in the report exactly once.
-3. No water reaches a tank without enough pressure to lift it there.
+3. No piped water reaches a tank without enough pressure to lift it there.
 4. A timetable never ranks above one whose worst-served block does better.
-5. No water appears or vanishes: what was pumped was used or is still in a tank, within rounding.
+5. No water appears or vanishes: what was pumped or trucked was used, is still in a tank or was
+   returned, within rounding.
 6. No tank holds more than its size or less than nothing, and nobody uses more than they need.
+7. No plan sends more loads than there are, or any to a block that has no road or that the pipes
+   serve fully.
+8. Tankers never leave a block with less water than the same timetable gives it without them, beyond
+   rounding.
 
 ## Other rules
+- The worst-served block is the one that gets the smallest share of its own daily need.
+- Every timetable repeats daily, and so does its plan for the tankers.
 - Liters per person are what households drew, and not what went into their tanks.
 - Households never draw more than their need, and don't make up later for what they missed.
 - A step is dry if the tank has nothing to give, or too little for what's wanted. So dry hours can be
   long by up to a step for each dry spell. A block with no tanks isn't dry while its zone is open,
   its inlets have pressure and it gets all that it wants, even if that's nothing.
 - Shares of need are compared in whole tenths of a percent. A tie goes to the block's fewer dry
-  minutes, then to the next worst block, and at last to the operator's timetables, in their order.
+  minutes, then to the next worst block, then to fewer loads sent, and at last to the operator's
+  timetables, in their order.
+- A plan begins with what each block uses in the report without the `tankers` line. With
+  `--from-empty` that's its average day, unrounded. A block that's a milliliter short can get a load.
+- Loads go in before that minute's pumping and drawing, on the first day too, and a step is cut there.
+- A plan counts its loads in full, and isn't made again if some of their water is returned.
+- `road` has to be `yes` or `no`, even if there's no `tankers` line.
 - Several zones may be open in one slot, and a slot may have none open.
 - A standard timetable isn't listed if it has the same hours as one of the operator's, or as an
   earlier standard one.
@@ -47,7 +44,8 @@
 - Pipes fill at once, hold no water and don't leak. They don't siphon: water passes a junction or a
   block only if the head there reaches the ground.
 - A block is marked "source too low" if its inlet, or ground on the way to it, is at or above the
-  source's head. It still counts in the ranking, where it ties and the next worst block decides.
+  source's head. It can get loads, and still counts in the ranking. Without loads it ties there, and
+  the next worst block decides.
 - Heads, elevations and the heights of inlets are rounded to a micrometer.
 - Numbers in the camp's file have ranges far wider than any camp. A message gives the range.
 - The camp's file is read as it looks. Invisible marks are left out, any kind of space separates

@@ -21,6 +21,9 @@ and the water balance.
     3. equal turns        36.6%         12.8         17.3       3        31.6
     4. all open           27.1%          9.5         18.8       1        32.1
 
+An empty tank counts as dry even while a trickle runs through it, if that's less than what's wanted.
+So a block that gets 99% of its need around the clock has 24 dry hours.
+
 Beside your own timetables it tries `all open`, `equal turns` and `turns by need`, and searches for a
 fairer one, which it calls `best found`. That may not be the best there is.
 
@@ -46,6 +49,8 @@ didn't balance.
     timetable current low=06:00-09:00 high=09:00-10:00,16:00-18:00
 
 A `#` begins a comment, at the start of a line or after a space. It can't be part of a name.
+Letters that only look alike, such as Latin and Cyrillic A, make different names. Names that are
+written from right to left, as in Arabic, may disturb the report's columns.
 
 | Line | What it gives |
 |-|-|
