@@ -1,5 +1,5 @@
 // A camp, and how it's read from the operator's file. README.md describes the format.
-import ./clock { Slots, Span }
+import ./clock { Minute, Slots, Span }
 import ./network { Network }
 import ./statements { Mistake, Statement }
 import ./tanks { Milliliters, milliliters }
@@ -13,7 +13,11 @@ pub data Block {
   people: Int,
   capacity: Milliliters,
   daily_need: Milliliters,
+  has_road: Bool,
 }
+
+// Each day they bring at most `loads` loads of `size`, and unload them all at the minute `at`.
+pub data Tankers { loads: Size, size: Milliliters, at: Minute } where size > 0
 
 // Each block is fed by the network's outlet with the same number. The network's heights are
 // measured from the source's head, so that the solver spends none of a float's digits on the
@@ -25,6 +29,7 @@ pub type Camp {
   pub readonly slots: Slots,
   pub readonly usage: Usage,
   pub readonly timetables: List<Timetable>,
+  pub readonly tankers: Tankers?,
 }
   claim @blocks.size > 0 and @blocks.size == @network.outlets.size
   claim every block in @blocks { block.zone < @zones.size }
@@ -53,7 +58,7 @@ type Layout {
 const pipe_fields: List<Text> = ["from", "length", "diameter", "smoothness", "elevation"]
 
 const block_fields: List<Text> =
-  pipe_fields + ["zone", "households", "people", "need", "tank", "height", "inlet"]
+  pipe_fields + ["zone", "households", "people", "need", "tank", "height", "inlet", "road"]
 
 // The ranges in this file are far wider than any camp. They catch slips, and keep sums in range.
 const lowest_elevation = -1000.0
@@ -71,7 +76,7 @@ pub fn parse(text: Str) -> Camp {
       "default" => layout.set_defaults(line)
       "junction" => layout.add_junction(line)
       "block" => layout.add_block(line)
-      "source" | "pumping" | "usage" | "timetable" => {}
+      "source" | "pumping" | "usage" | "timetable" | "tankers" => {}
       else => fail line.mistake("\"{line.keyword}\" isn't a kind of line")
     }
   }
@@ -80,6 +85,7 @@ pub fn parse(text: Str) -> Camp {
   slots = read_pumping(required_line(lines, "pumping"))
   usage = if optional_line(lines, "usage") is some(line) { read_usage(line) } else { Usage.usual() }
   given = read_timetables(lines, layout.zones, slots)
+  tankers = if optional_line(lines, "tankers") is some(line) { read_tankers(line) } else { none }
   Camp {
     network: layout.network,
     blocks: layout.blocks,
@@ -87,6 +93,7 @@ pub fn parse(text: Str) -> Camp {
     slots,
     usage,
     timetables: given,
+    tankers,
   }
 }
 
@@ -117,8 +124,9 @@ fn Layout.new(source: Statement) -> Layout {
 }
 
 fn Layout.set_defaults(edit self, line: Statement) {
-  if line.subject is some(word) { fail line.mistake("expected name=value, not \"{word}\"") }
+  line.allow_no_subject()
   line.allow_only(block_fields)
+  _ = read_road(line)  // It's checked even if no block takes it up.
   for name, field in line.fields { @defaults[name] = field }
 }
 
@@ -173,6 +181,7 @@ fn Layout.add_block(edit self, written: Statement) {
     people,
     capacity: households * milliliters(line.number("tank", 0.0, 100_000.0)),
     daily_need: people * milliliters(line.number("need", 0.1, 1000.0)),
+    has_road: read_road(line),
   })
 
   @network.add_outlet(
@@ -180,6 +189,26 @@ fn Layout.add_block(edit self, written: Statement) {
     elevation,
     network.inlet_friction(F64(households) * liters_a_minute / 60.0),
   )
+}
+
+fn read_road(line: Statement) -> Bool {
+  field = line.fields.get("road") else return true
+  match field.value[..] {
+    "yes" => true
+    "no" => false
+    else => fail field.mistake("road must be yes or no, not \"{field.value}\"")
+  }
+}
+
+fn read_tankers(line: Statement) -> Tankers {
+  line.allow_no_subject()
+  line.allow_only(["loads", "size", "at"])
+  loads = line.whole_number("loads", 0, 10_000)
+  liters = line.whole_number("size", 1, 100_000)
+  time = line.field("at").value
+  at = clock.parse_minute(time)
+    else fail line.mistake("at must be a time from 00:00 to 23:59, not \"{time}\"")
+  Tankers { loads, size: liters * 1000, at }
 }
 
 fn read_pumping(line: Statement) -> Slots {

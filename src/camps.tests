@@ -24,8 +24,15 @@ test "a camp is read, with defaults for what a line leaves out" {
   expect camp.zones == ["low", "high"]
   expect camp.slots.starts == [360, 480]
   expect camp.blocks == [
-    Block { name: "A", zone: 0, people: 60, capacity: 5_000_000, daily_need: 2_100_000 },
-    Block { name: "B", zone: 1, people: 60, capacity: 5000, daily_need: 2_100_000 },
+    Block {
+      name: "A",
+      zone: 0,
+      people: 60,
+      capacity: 5_000_000,
+      daily_need: 2_100_000,
+      has_road: true,
+    },
+    Block { name: "B", zone: 1, people: 60, capacity: 5000, daily_need: 2_100_000, has_road: true },
   ]
 
   var expected = Network(0.0, F64.infinity())
@@ -108,4 +115,47 @@ test "a name that looks the same is the same block, zone or timetable" {
   hours = "low=06:00-08:00 high=08:00-10:00"
   expect mistake_in("{small}\ntimetable now {hours}\ntimetable now{unseen} {hours}")
     == (8, "there's already a timetable called \"now\"")
+}
+
+test "a camp may have one line for tankers, anywhere" {
+  expect parse(small).tankers is none
+  expect parse("tankers loads=0 size=1 at=00:00\n{small}").tankers
+    == Tankers { loads: 0, size: 1000, at: 0 }
+  expect parse("{small}\ntankers at=23:59 size=100000 loads=10000").tankers
+    == Tankers { loads: 10_000, size: 100_000_000, at: 1439 }
+  expect mistake_in(small + "\ntankers loads=2 size=9 at=15:00".repeat(2))
+    == (8, "there can be only one \"tankers\" line")
+}
+
+test "tankers have their three fields, and nothing else" {
+  line = "tankers loads=2 size=9 at=15:00"
+  (name, value) = each(("loads", "2"), ("size", "9"), ("at", "15:00"))
+  expect complaint(line.replace("{name}={value}", "")) == "{name}= is missing"
+  expect complaint("{line} road=no") == "\"tankers\" has no field called \"road\""
+  expect complaint(line.replace("tankers", "tankers red")) == "expected name=value, not \"red\""
+}
+
+test "the tankers' loads, size and time have to be in range" {
+  (loads, size, at) = each(("-1", "0", "24:00"), ("10001", "100001", "12:60"), ("1.5", "1.5", "15"))
+  expect complaint("tankers loads={loads} size=9 at=15:00")
+    == "loads must be a whole number from 0 to 10000, not \"{loads}\""
+  expect complaint("tankers loads=2 size={size} at=15:00")
+    == "size must be a whole number from 1 to 100000, not \"{size}\""
+  expect complaint("tankers loads=2 size=9 at={at}")
+    == "at must be a time from 00:00 to 23:59, not \"{at}\""
+}
+
+test "a block has a road unless its line or a default says no" {
+  camp = parse("""
+    {small} road=no
+    default from=A zone=low elevation=1 road=no
+    junction J
+    block C
+    block D road=yes
+    """)
+
+  expect camp.blocks.map(block => block.has_road) == [true, false, false, true]
+  expect complaint(each("default road=No", "block C from=A zone=low elevation=1 road=No"))
+    == "road must be yes or no, not \"No\""
+  expect complaint("junction J road=no") == "\"junction\" has no field called \"road\""
 }

@@ -44,10 +44,13 @@ fn parse_time(text: Str) -> Int? {
   if minute < 60 and time <= minutes_per_day { time } else { none }
 }
 
+// Reads a time from 0:00 to 23:59.
+pub fn parse_minute(text: Str) -> Minute? { Minute.of(try parse_time(text)) }
+
 // Reads hours such as 06:00-14:00 or 22:00-04:00.
 pub fn Span.parse(text: Str) -> Span? {
   (start_text, some(end_text)) = text.cut('-') else return none
-  start = try Minute.of(try parse_time(start_text))
+  start = try parse_minute(start_text)
   end = try parse_time(end_text)
   minutes = if end < start { end + minutes_per_day - start } else { end - start }
   Span { start, minutes: try Minutes.of(minutes) }

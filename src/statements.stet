@@ -87,6 +87,10 @@ pub fn Statement.required_subject(self, what: Str) -> Text {
   @subject else fail @mistake("\"{@keyword}\" must be followed by {what}")
 }
 
+pub fn Statement.allow_no_subject(self) {
+  if @subject is some(word) { fail @mistake("expected name=value, not \"{word}\"") }
+}
+
 pub fn Statement.allow_only(self, names: [Text]) {
   for name, _ in @fields {
     if not names.has(name) {
