@@ -4,20 +4,23 @@
 pub type Milliliters = Int where it >= 0
 
 // The counts begin when the tank held `opening`, and `peak` is the most that it has held since.
+// `received` came by pipe. `trucked` counts loads in full, and `returned` is what didn't fit.
 pub type Tank {
   pub readonly capacity: Milliliters,
   pub readonly level: Milliliters = 0,
   pub readonly opening: Milliliters = 0,
   peak: Milliliters = 0,
   pub readonly received: Milliliters = 0,
+  pub readonly trucked: Milliliters = 0,
+  pub readonly returned: Milliliters = 0,
   pub readonly needed: Milliliters = 0,
   pub readonly used: Milliliters = 0,
   pub readonly dry_minutes: Size = 0,
 }
   // No water appears or vanishes.
-  claim @opening + @received == @used + @level
+  claim @opening + @received + @trucked == @used + @level + @returned
   claim @level <= @peak <= @capacity
-  claim @used <= @needed
+  claim @used <= @needed and @returned <= @trucked
 
 // What the network brings to a tank in one step, and its pressure at the tank's inlet, in meters.
 pub data Supply { volume: Milliliters, pressure: F64 }
@@ -35,6 +38,7 @@ pub fn Tank.room(self, wanted: Milliliters) -> Milliliters { @capacity - @level 
 
 pub fn Tank.step(edit self, supply: Supply, wanted: Milliliters, minutes: Size) {
   claim @opening == old @opening and @capacity == old @capacity
+  claim @trucked == old @trucked and @returned == old @returned
 
   // No water gets in without pressure. With it, all that's brought gets in until the tank is full.
   claim if not (supply.pressure > 0.0) { @received == old @received }
@@ -65,12 +69,29 @@ pub fn Tank.step(edit self, supply: Supply, wanted: Milliliters, minutes: Size) 
   @peak = max(@peak, @level)
 }
 
+// Tankers have their own pumps, so this needs no pressure.
+pub fn Tank.unload(edit self, volume: Milliliters) {
+  claim self
+    == Tank { ..old self, level: @level, peak: @peak, trucked: @trucked, returned: @returned }
+
+  // Water is only returned if the tank is full.
+  claim @trucked == old @trucked + volume and @level >= old @level
+  claim @returned == old @returned or @level == @capacity
+
+  taken = min(volume, @capacity - @level)
+  @trucked += volume
+  @returned += volume - taken
+  @level += taken
+  @peak = max(@peak, @level)
+}
+
 // The tank as a later day finds it, with new counts. One that met every need and still gained
-// will go on gaining until its float valve shuts, so this skips the days that would take.
+// will go on gaining until it's full, so this skips the days that would take.
 pub fn Tank.days_later(self) -> Tank {
   claim result.capacity == @capacity and result.level >= @level
   claim result.opening == result.level and result.received == 0 and result.needed == 0
-  claim if @used < @needed or @received <= @needed { result.level == @level }
+  claim result.trucked == 0
+  claim if @used < @needed or @received + @trucked - @returned <= @needed { result.level == @level }
 
   is_gaining = @used == @needed and @level > @opening
   level = if is_gaining { @level + (@capacity - @peak) } else { @level }

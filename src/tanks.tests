@@ -47,3 +47,20 @@ test "a tank that's gaining skips ahead to the day when it fills" {
   tank.step(no_supply, 30, 5)
   expect (tank.level, tank.days_later().level) == (10, 70)
 }
+
+test "what doesn't fit of a load is returned, and the float valve then shuts" {
+  var tank = Tank(100)
+  tank.unload(70)
+  expect (tank.level, tank.trucked, tank.returned) == (70, 70, 0)
+
+  tank.unload(70)
+  tank.step(pressed(80), 10, 5)
+  expect (tank.level, tank.trucked, tank.returned, tank.received) == (100, 140, 40, 10)
+}
+
+test "a tank that gains by its loads skips ahead to the day when one fills it" {
+  var tank = Tank(100)
+  tank.unload(40)
+  tank.step(no_supply, 30, 5)
+  expect (tank.level, tank.days_later().level) == (10, 70)
+}
