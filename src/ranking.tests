@@ -1,3 +1,4 @@
+import ./plans { Plan }
 import ./timetables { Timetable }
 
 type Used = Int where 0 <= it <= 3
@@ -10,7 +11,12 @@ fn tank(used: Size, needed: Size, dry_minutes: Size = 1) -> Tank {
 }
 
 fn outcome(name: Str, blocks: [Tank]) -> Outcome {
-  Outcome { timetable: Timetable(name, []), tanks: blocks, pumped: 0 }
+  Outcome {
+    timetable: Timetable(name, []),
+    plan: Plan.empty(blocks.size),
+    tanks: blocks,
+    pumped: 0,
+  }
 }
 
 fn fairer(a: [Tank], b: [Tank]) -> Text {

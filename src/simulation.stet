@@ -2,6 +2,7 @@
 import ./camps { Camp }
 import ./clock { Minute, minutes_per_day }
 import ./network { Flows }
+import ./plans { Plan }
 import ./tanks { Milliliters, Supply, Tank }
 import ./timetables { Timetable }
 
@@ -12,7 +13,7 @@ pub type StepMinutes = Int where 1 <= it <= 60
 pub type Period = settled | first_days(Days)
 
 // There's a tank for each block. `pumped` adds up the solver's flows, apart from the tanks' counts.
-pub data Outcome { timetable: Timetable, tanks: List<Tank>, pumped: Milliliters }
+pub data Outcome { timetable: Timetable, plan: Plan, tanks: List<Tank>, pumped: Milliliters }
 
 // More water appeared or vanished in a run than rounding can explain. Only a bug can cause this.
 pub data Unbalanced {}
@@ -41,10 +42,28 @@ spec fn are_unbroken_until(steps: [Step], end: Int) -> Bool {
   }
 }
 
-// What all runs on one camp have in common.
-pub type Simulation { pub readonly camp: Camp, pub readonly period: Period, steps: List<Step> }
-  claim @steps.size <= minutes_per_day and are_unbroken_until(@steps, minutes_per_day)
-  claim every step in @steps { step.is_in(@camp) }
+spec fn are_cut_at(minute: Int, steps: [Step]) -> Bool {
+  every step in steps { not (step.start < minute < step.end) }
+}
+
+spec fn are_a_day_in(camp: Camp, steps: [Step]) -> Bool {
+  steps.size <= minutes_per_day
+    and are_unbroken_until(steps, minutes_per_day)
+    and every step in steps { step.is_in(camp) }
+}
+
+// What all runs on one camp have in common. `steps` take no account of tankers. If there are any,
+// `tanker_steps` are also cut where they unload.
+pub type Simulation {
+  pub readonly camp: Camp,
+  pub readonly period: Period,
+  steps: List<Step>,
+  tanker_steps: List<Step>,
+}
+  claim are_a_day_in(@camp, @steps)
+  claim if @camp.tankers is some(tankers) {
+    are_a_day_in(@camp, @tanker_steps) and are_cut_at(tankers.at, @tanker_steps)
+  }
 
 pub fn Period.days(self) -> Days {
   match self {
@@ -56,18 +75,35 @@ pub fn Period.days(self) -> Days {
 pub fn Simulation.new(take camp: Camp, period: Period, step_minutes: StepMinutes) -> Simulation {
   claim identical(result.camp, old camp) and result.period == period
 
+  steps = steps_of_day(camp, step_minutes, cut: 0)
+  tanker_steps = if camp.tankers is some(tankers) {
+    steps_of_day(camp, step_minutes, tankers.at)
+  } else {
+    []
+  }
+
+  Simulation { camp, period, steps, tanker_steps }
+}
+
+fn steps_of_day(camp: Camp, step_minutes: StepMinutes, cut: Minute) -> List<Step> {
+  claim are_a_day_in(camp, result) and are_cut_at(cut, result)
+
   var steps = List<Step>(), start = 0
   for end in 1..minutes_per_day + 1 {
     invariant start < end and every step in steps { step.is_in(camp) }
     invariant are_unbroken_until(steps, start)
       and (end <= minutes_per_day or start == minutes_per_day)
+    invariant are_cut_at(cut, steps) and not (start < cut < end)
     invariant every minute in start..min(end, minutes_per_day) {
       camp.slots.at(minute) == camp.slots.at(start)
     }
 
-    // A step is cut short where a slot begins or ends.
+    // A step is cut short where a slot begins or ends, and at `cut`.
     slot = camp.slots.at(start)
-    if Minute.of(end) is some(next) and next % step_minutes != 0 and camp.slots.at(next) == slot {
+    if Minute.of(end) is some(next)
+        and next % step_minutes != 0
+        and next != cut
+        and camp.slots.at(next) == slot {
       continue
     }
 
@@ -76,7 +112,7 @@ pub fn Simulation.new(take camp: Camp, period: Period, step_minutes: StepMinutes
     start = end
   }
 
-  Simulation { camp, period, steps }
+  steps
 }
 
 // Each tank is its own block's, and has been asked for that block's whole need on each of the days.
@@ -117,23 +153,35 @@ pub fn Simulation.run(self, timetable: Timetable) -> Outcome {
   claim never uses Tank.step except [Simulation.run_step]
   claim before Simulation.run_step(timetable: used) { used == timetable }
 
-  // What was pumped was used or added to a tank. That's to within a liter a day for each block, and
-  // a trillionth of the whole.
+  // What was pumped or trucked was used, returned or added to a tank. That's to within a liter a
+  // day for each block, and a trillionth of the whole.
   claim if succeeds {
-    (result.pumped - result.tanks.sum(tank => tank.used + tank.level - tank.opening)).abs()
-      <= 1000 * @camp.blocks.size * @period.days() + result.pumped / 1_000_000_000_000
+    (
+      result.pumped - result.tanks.sum(
+        tank => tank.used + tank.level - tank.opening + tank.returned - tank.trucked
+      )
+    ).abs() <= 1000 * @camp.blocks.size * @period.days() + result.pumped / 1_000_000_000_000
   }
 
+  piped = @run_plan(timetable, Plan.empty(@camp.blocks.size), @steps)
+  tankers = @camp.tankers else return piped
+  @run_plan(timetable, Plan(tankers, @camp.blocks, piped.tanks, @period.days()), @tanker_steps)
+}
+
+fn Simulation.run_plan(self, timetable: Timetable, plan: Plan, steps: [Step]) -> Outcome {
   var all_tanks = @camp.blocks.map(block => Tank(block.capacity))
   liters = match @period {
-    :settled => @run_until_settled(timetable, edit all_tanks)
-    :first_days(days) => @run_days(timetable, edit all_tanks, days)
+    :settled => @run_until_settled(timetable, plan, steps, edit all_tanks)
+    :first_days(days) => @run_days(timetable, plan, steps, edit all_tanks, days)
   }
 
   pumped = tanks.milliliters(liters)
-  @check_balance(pumped, all_tanks.sum(tank => tank.received))
-  prove every tank in all_tanks { tank.received == tank.used + tank.level - tank.opening }
-  Outcome { timetable, tanks: all_tanks, pumped }
+  @check_balance(steps, pumped, all_tanks.sum(tank => tank.received))
+  prove every tank in all_tanks {
+    tank.received + tank.trucked - tank.returned == tank.used + tank.level - tank.opening
+  }
+
+  Outcome { timetable, plan, tanks: all_tanks, pumped }
 }
 
 // The outcome is what a run of its own timetable gives.
@@ -146,20 +194,26 @@ pub spec fn Simulation.gives(self, outcome: Outcome) -> Bool {
 
 // Each block's water is rounded to a milliliter in each step of pumping, and so is the total that
 // was pumped. That total is also a sum of floats, which loses the last digits of a vast one.
-fn Simulation.check_balance(self, pumped: Milliliters, received: Milliliters) {
+fn Simulation.check_balance(self, steps: [Step], pumped: Milliliters, received: Milliliters) {
   claim if succeeds {
     (pumped - received).abs()
       <= 1000 * @camp.blocks.size * @period.days() + pumped / 1_000_000_000_000
   }
 
-  pumping_steps = @steps.count(step => step.slot is not none) * @period.days()
+  pumping_steps = steps.count(step => step.slot is not none) * @period.days()
   allowed = (@camp.blocks.size * pumping_steps).ceil_div(2) + pumped / 1_000_000_000_000
   if (pumped - received).abs() > allowed { fail Unbalanced {} }
 }
 
 // Leaves the last day's counts in the tanks, and returns its liters. A fuller tank never takes
 // pressure from another, so a tank that's gaining won't stop because the others have filled.
-fn Simulation.run_until_settled(self, timetable: Timetable, edit all_tanks: [Tank]) -> F64 {
+fn Simulation.run_until_settled(
+  self,
+  timetable: Timetable,
+  plan: Plan,
+  steps: [Step],
+  edit all_tanks: [Tank],
+) -> F64 {
   proved require @camp.can_use(timetable) and are_books_for(@camp, 0, all_tanks)
   claim if succeeds { are_books_for(@camp, 1, all_tanks) }
   claim if succeeds {
@@ -169,7 +223,7 @@ fn Simulation.run_until_settled(self, timetable: Timetable, edit all_tanks: [Tan
   claim if stay_dry(@camp, old all_tanks) { stay_dry(@camp, all_tanks) }
 
   for _ in 0..max_days_to_settle(all_tanks.size) {
-    liters = @run_day(timetable, edit all_tanks)
+    liters = @run_day(timetable, plan, steps, edit all_tanks)
     if all_tanks.all(tank => has_settled(tank)) { return liters }
     for edit tank in all_tanks { tank = tank.days_later() }
   }
@@ -187,7 +241,14 @@ fn has_settled(tank: Tank) -> Bool {
   (tank.days_later().level - tank.opening).abs() <= tank.needed / 10_000 + 10
 }
 
-fn Simulation.run_days(self, timetable: Timetable, edit all_tanks: [Tank], days: Days) -> F64 {
+fn Simulation.run_days(
+  self,
+  timetable: Timetable,
+  plan: Plan,
+  steps: [Step],
+  edit all_tanks: [Tank],
+  days: Days,
+) -> F64 {
   proved require @camp.can_use(timetable) and are_books_for(@camp, 0, all_tanks)
   claim if succeeds { are_books_for(@camp, days, all_tanks) }
   claim if succeeds {
@@ -200,7 +261,7 @@ fn Simulation.run_days(self, timetable: Timetable, edit all_tanks: [Tank], days:
   for day in 0..days {
     invariant are_books_for(@camp, day, all_tanks)
 
-    liters += @run_day(timetable, edit all_tanks)
+    liters += @run_day(timetable, plan, steps, edit all_tanks)
   }
 
   liters
@@ -213,7 +274,13 @@ spec fn is_asked_for(wanted: Int, before: Tank, after: Tank) -> Bool {
 }
 
 // Returns the liters that left the source.
-fn Simulation.run_day(self, timetable: Timetable, edit all_tanks: [Tank]) -> F64 {
+fn Simulation.run_day(
+  self,
+  timetable: Timetable,
+  plan: Plan,
+  steps: [Step],
+  edit all_tanks: [Tank],
+) -> F64 {
   proved require @camp.can_use(timetable) and all_tanks.size == @camp.blocks.size
   claim if succeeds {
     every at, tank in old all_tanks {
@@ -224,10 +291,14 @@ fn Simulation.run_day(self, timetable: Timetable, edit all_tanks: [Tank]) -> F64
   claim if stay_dry(@camp, old all_tanks) { stay_dry(@camp, all_tanks) }
 
   var flows = @camp.network.at_rest(), pumped = 0.0
-  for done, step in @steps {
+  for done, step in steps {
     invariant every at, tank in old all_tanks {
-      now = if done == 0 { 0 } else { @steps[done - 1].end }
+      now = if done == 0 { 0 } else { steps[done - 1].end }
       is_asked_for(@camp.usage.wanted_before(@camp.blocks[at].daily_need, now), tank, all_tanks[at])
+    }
+
+    if @camp.tankers is some(tankers) and step.start <= tankers.at < step.end {
+      for at, edit tank in all_tanks { tank.unload(plan.loads[at] * tankers.size) }
     }
 
     pumped += @run_step(timetable, step, edit flows, edit all_tanks)

@@ -248,8 +248,8 @@ test "a run may be off by half a milliliter for each block and step of pumping, 
   // There are 2 blocks, and 48 steps of pumping on each of 3 days.
   run = simulation_of(hillside, :first_days(3))
   sign = each(1, -1)
-  expect run.check_balance(1000, 1000 + sign * 144) succeeds
-  expect run.check_balance(1000, 1000 + sign * 145) fails Unbalanced {}
+  expect run.check_balance(run.steps, 1000, 1000 + sign * 144) succeeds
+  expect run.check_balance(run.steps, 1000, 1000 + sign * 145) fails Unbalanced {}
 }
 
 // A value at or near one end of a field's range, or a usual one.
@@ -281,7 +281,7 @@ fn expect_same_without_skipping(seed: Int) {
   var plain = camp.blocks.map(block => Tank(block.capacity)), before = List<Tank>()
   while before.map(tank => tank.level / 10) != plain.map(tank => tank.level / 10) {
     before = plain
-    _ = run.run_day(camp.timetables[0], edit plain)
+    _ = run.run_day(camp.timetables[0], Plan.empty(plain.size), run.steps, edit plain)
   }
 
   for at, tank in run.run(camp.timetables[0]).tanks {
@@ -343,7 +343,10 @@ test "the days after the settled one have the same dry hours" (seed: u32) {
   timetable = Timetable("t", [List.filled(run.camp.slots.count(), true)])
   settled = run.run(timetable).tanks[0]
   var later = [settled]
-  for _ in 0..2 { _ = run.run_day(timetable, edit later) }
+  for _ in 0..2 {
+    _ = run.run_day(timetable, Plan.empty(1), run.steps, edit later)
+  }
+
   expect later[0].dry_minutes == 3 * settled.dry_minutes
 }
 
@@ -366,4 +369,34 @@ test "600 blocks settle, though they fill one after another" { expect_staircase_
 
 test "so does any number of them, whenever the pump runs" {
   expect_staircase_fills(each(1, 30, 800), each(0, 23))
+}
+
+test "a load goes in at exactly its minute, even on the first day" {
+  // The block is out of the pipes' reach, and draws a liter a minute until midnight.
+  (time, minute) = each(("00:00", 0), ("09:20", 560), ("23:59", 1439))
+  text = "{one_household("06:00-07:00", 2000)}\ntankers loads=1 size=1500 at={time}"
+  tank = run_camp(text.replace("head=10", "head=0"), one_day, step: 60).tanks[0]
+  expect (tank.trucked, tank.used, tank.dry_minutes) == (1_500_000, (1440 - minute) * 1000, minute)
+}
+
+test "a load goes in before that minute's pumping, and shuts the float valve sooner" {
+  // The tank has 180 L at 06:20, and stays full from then until 07:00.
+  text = "{one_household("06:00-07:00", 500)}\ntankers loads=1 size=400 at=06:20"
+  outcome = run_camp(text, one_day, step: 60)
+  tank = outcome.tanks[0]
+  expect (outcome.pumped, tank.trucked, tank.returned, tank.used)
+    == (240_000, 400_000, 80_000, 560_000)
+}
+
+test "the plan is made for the period that's reported on" {
+  // The pipes bring 600 L a day, but only 60 L of that is used on the first.
+  text = "{one_household("23:00-24:00", 5000)}\ntankers loads=99 size=100 at=12:00"
+  expect [one_day, :first_days(2), :settled].map(period => run_camp(text, period).plan.loads)
+    == [[14], [12], [9]]
+}
+
+test "a tank that a load would take decades to fill is full on the settled day" {
+  text = "{one_household("06:00-07:00", 100_000)}\ntankers loads=1 size=841 at=12:00"
+  tank = run_camp(text, :settled).tanks[0]
+  expect (tank.level, tank.returned, tank.dry_minutes) == (99_280_000, 1000, 0)
 }
