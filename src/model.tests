@@ -18,10 +18,14 @@ data Place {
 
 pub type Model { places: List<Place>, max_flow: Int, weights: List<Int> }
 
+// The liters that tankers bring to each block, at the start of an hour.
+pub data Delivery { hour: Int, liters: List<Int> }
+
 // An hour that's within a few drops of dry counts in `most_dry_hours` alone.
 pub data Day {
   level: F64 = 0.0,
   received: F64 = 0.0,
+  returned: F64 = 0.0,
   used: F64 = 0.0,
   fewest_dry_hours: Int = 0,
   most_dry_hours: Int = 0,
@@ -152,9 +156,17 @@ fn Solved.holds_for(self, limits: [F64]) -> Bool {
 }
 
 // `solved` keeps the flows of each hour, since they stay the same for as long as tanks are filling.
-fn Model.next_day(self, before: [Day], edit solved: [Solved]) -> List<Day> {
+fn Model.next_day(self, before: [Day], delivery: Delivery, edit solved: [Solved]) -> List<Day> {
   var days = before.map(day => Day { level: day.level })
   for hour, weight in @weights {
+    if hour == delivery.hour {
+      for at, liters in delivery.liters {
+        full = F64(@places[at].households * @places[at].tank)
+        days[at].returned = max(days[at].level + F64(liters) - full, 0.0)
+        days[at].level = min(days[at].level + F64(liters), full)
+      }
+    }
+
     wanted = @places.map(place => F64(place.people) * need * F64(weight) / F64(@weights.sum()))
     limits = List.filled_by(days.size, at => {
       place = @places[at]
@@ -178,11 +190,11 @@ fn Model.next_day(self, before: [Day], edit solved: [Solved]) -> List<Day> {
 }
 
 // Each block's day, once no tank's level changes by a tenth of a liter from one day to the next.
-pub fn Model.long_run_day(self) -> List<Day> {
+pub fn Model.long_run_day(self, delivery: Delivery) -> List<Day> {
   var days = List.filled(@places.size, Day {})
   var solved = List.filled(24, @solve(days.map(_ => 0.0)))
   loop {
-    next = @next_day(days, edit solved)
+    next = @next_day(days, delivery, edit solved)
     if every at, day in days { (next[at].level - day.level).abs() < 0.1 } { return next }
     days = next
   }

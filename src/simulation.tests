@@ -1,6 +1,6 @@
 import random
 import ./helpers { hillside, simulation_of }
-import ./model { Model }
+import ./model { Delivery, Model }
 
 const one_day = Period.first_days(1)
 
@@ -124,12 +124,17 @@ fn expect_same_as_model(seed: Int) {
   var rng = random.new(seed)
   drawn = Model.drawn(edit rng)
   outcome = run_camp(drawn.file(), :settled, step: 60)
-  for at, day in drawn.long_run_day() {
+  expect_same_day(outcome, drawn.long_run_day(Delivery { hour: 0, liters: [] }))
+}
+
+fn expect_same_day(outcome: Outcome, days: [model.Day]) {
+  for at, day in days {
     // This is half of the finest share that the ranking sees.
     tank = outcome.tanks[at]
     slack = tank.needed / 2000
     expect is_near(tank.used, tanks.milliliters(day.used), slack)
     expect is_near(tank.received, tanks.milliliters(day.received), slack)
+    expect is_near(tank.returned, tanks.milliliters(day.returned), slack)
     expect is_near(tank.level, tanks.milliliters(day.level), slack)
     expect day.fewest_dry_hours * 60 <= tank.dry_minutes <= day.most_dry_hours * 60
   }
@@ -141,6 +146,16 @@ test "blocks that share pipes match the model on the long-run day" (seed: u32) {
 
 test "so do a block at the very edge of the pressure, and tanks that fill very slowly" {
   expect_same_as_model(each(4068639870, 2097191))
+}
+
+test "blocks that share pipes and get loads match the model too" (seed: u32) {
+  var rng = random.new(seed)
+  drawn = Model.drawn(edit rng)
+  (size, hour) = (rng.between(200, 8000), [0, 1, 9, 15, 23][rng.below(5)])
+  text = "{drawn.file()}\ntankers loads={rng.between(1, 9)} size={size} at={hour}:00"
+  outcome = run_camp(text, :settled, step: 60)
+  liters = outcome.plan.loads.map(loads => loads * size)
+  expect_same_day(outcome, drawn.long_run_day(Delivery { hour, liters }))
 }
 
 // Returns the file of a camp, and the highest ground on the way to each of its blocks.
