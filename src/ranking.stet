@@ -1,4 +1,5 @@
-// Which timetable is fairer. Its worst-served block decides, then its next worst, and so on.
+// Which timetable is fairer. Its worst-served block decides, then its next worst, and so on. If
+// they all tie, it's the one that sends fewer loads.
 import ./simulation { Outcome }
 import ./tanks { Tank }
 
@@ -37,6 +38,10 @@ pub fn standing(outcome: Outcome) -> List<Service> {
   outcome.tanks.map(tank => service(tank)).sorted()
 }
 
+pub fn is_better(a: Outcome, b: Outcome) -> Bool {
+  (standing(a), -a.plan.sent()) > (standing(b), -b.plan.sent())
+}
+
 // Some block under `b` gets no more of its need than the worst-served block under `a`.
 pub spec fn worst_is_no_worse(a: Outcome, b: Outcome) -> Bool {
   every tank in a.tanks {
@@ -52,10 +57,15 @@ pub fn rank(outcomes: [Outcome]) -> List<Outcome> {
     not (standing(result[j]) > standing(result[i]))
   }
 
+  // Where all blocks tie, fewer loads come first.
+  claim every i in 0..result.size, j in i..result.size {
+    if standing(result[i]) == standing(result[j]) { result[i].plan.sent() <= result[j].plan.sent() }
+  }
+
   claim every i in 0..result.size, j in i..result.size { worst_is_no_worse(result[i], result[j]) }
 
   var ranked = copy outcomes
-  ranked.sort_with((a, b) => standing(a) > standing(b))
+  ranked.sort_with((a, b) => is_better(a, b))
   prove every i in 0..ranked.size, j in i..ranked.size {
     not (standing(ranked[j]) > standing(ranked[i]))
   }

@@ -40,6 +40,20 @@ test "ties go to less dry time, then to the next worst block, and then to the ea
   expect fairer([tank(5, 10), tank(6, 10)], [tank(6, 10), tank(5, 10)]) == "a"
 }
 
+test "fewer loads come first, but only where all blocks tie" {
+  fewer = outcome("fewer", [tank(5, 10), tank(9, 10, 2)])
+  winners = [tank(9, 10, 2), tank(9, 10, 1), tank(10, 10)].map(second => {
+    more = Outcome {
+      ..outcome("more", [second, tank(5, 10)]),
+      plan: Plan { loads: [0, 1], wanted: 1 },
+    }
+
+    rank([more, fewer])[0].timetable.name
+  })
+
+  expect winners == ["fewer", "more", "more"]
+}
+
 test "a few drops don't decide" {
   expect fairer([tank(500_009, 1_000_000), tank(6, 10)], [tank(500_000, 1_000_000), tank(9, 10)])
     == "b"

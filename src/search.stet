@@ -21,13 +21,13 @@ type Change = move_start | move_end | slide | swap_turns | move_handover | clear
 // Tries up to `tries` timetables, and returns the fairest if it beats `start`.
 pub fn improve(simulation: Simulation, start: Outcome, tries: Size) -> Outcome? {
   proved require simulation.camp.can_use(start.timetable)
-  claim if succeeds and result is some(found) { ranking.standing(found) > ranking.standing(start) }
+  claim if succeeds and result is some(found) { ranking.is_better(found, start) }
   claim if succeeds and result is some(found) { simulation.gives(found) }
 
-  if start.tanks.all(tank => tank.dry_minutes == 0) { return none }
+  if start.tanks.all(tank => tank.dry_minutes == 0) and start.plan.sent() == 0 { return none }
   rough = Simulation(simulation.camp, simulation.period, rough_step)
   found = simulation.run(try search(rough, start.timetable.turns(), tries))
-  if ranking.standing(found) > ranking.standing(start) { found } else { none }
+  if ranking.is_better(found, start) { found } else { none }
 }
 
 fn search(simulation: Simulation, start: List<Turn>, tries: Size) -> Timetable? {
@@ -52,9 +52,7 @@ fn search(simulation: Simulation, start: List<Turn>, tries: Size) -> Timetable? 
       turns => simulation.run(Timetable.of_turns(name, turns, camp.slots.count())),
     )
     for outcome in outcomes {
-      if fairest is not some(best) or ranking.standing(outcome) > ranking.standing(best) {
-        fairest = outcome
-      }
+      if fairest is not some(best) or ranking.is_better(outcome, best) { fairest = outcome }
 
       if base is not some(other) or hardship(outcome) <= hardship(other) { base = outcome }
     }

@@ -55,3 +55,15 @@ test "every change leaves each zone a turn within the pumping hours" (
     expect turns.size == zones and turns.all(turn => turn.last < slots)
   }
 }
+
+test "a timetable that only saves loads is offered" {
+  run = rough_simulation(
+    "{hillside.replace("people=200", "people=400")}\ntankers loads=99 size=1000 at=12:00"
+  )
+  start = with_all_open(run)
+  expect start.tanks.all(tank => tank.dry_minutes == 0)
+
+  found = improve(run, start, 1000) else panic("taking turns needs fewer loads")
+  expect ranking.standing(found) == ranking.standing(start)
+  expect found.plan.sent() < start.plan.sent()
+}
