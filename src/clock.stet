@@ -56,7 +56,7 @@ pub fn Span.parse(text: Str) -> Span? {
   Span { start, minutes: try Minutes.of(minutes) }
 }
 
-fn time_text(time: Int) -> Text { "{(time / 60).zero_pad(2)}:{(time % 60).zero_pad(2)}" }
+pub fn time_text(time: Int) -> Text { "{(time / 60).zero_pad(2)}:{(time % 60).zero_pad(2)}" }
 
 pub fn Span.text(self) -> Text {
   end = @start + @minutes

@@ -59,3 +59,282 @@ test "the search's timetable is listed only if it's the fairest" with scenarios 
     expect not run_command("camp --tries 0").stdout.contains("best found")
   })
 }
+
+const small_pump = """
+  pumping 06:00-08:00
+  source S head=50 max_flow=0.5
+  usage 1,1,1,1,1,1,1,1,1,1,1,1,1,1,1,1,1,1,1,1,1,1,1,1
+  default from=S length=10 diameter=100 households=10 tank=1000 need=24 zone=z
+  """
+
+fn expect_report(options: Str, lines: Str, report_text: Str) {
+  with_tool(() => {
+    expect run_command("- {options}", input: "{small_pump}\n{lines}\n")
+      == CommandResult { exit_code: 0, stdout: "{report_text}\n" }
+  })
+}
+
+test "blocks that the pipes can't reach share the loads" with scenarios {
+  lines = """
+    tankers loads=3 size=1000 at=12:00
+    block A elevation=0 people=50
+    block B elevation=60 people=50
+    block C elevation=60 people=100
+    """
+
+  expect_report("--tries 0", lines, """
+    200 people in 3 blocks and 1 zone.
+    The pump runs 06:00-08:00, in slots of 60 minutes.
+    Tankers bring up to 3 loads of 1,000 L at 12:00.
+    Figures are for a day in the long run, once the tanks have settled.
+
+    Timetables, fairest first
+                 Worst block  Worst block  Worst block  Blocks  Whole camp  Loads   Loads
+    Timetable       need met     L/person    dry hours   short    L/person   sent  wanted
+    1. all open        83.3%         20.0          4.0       2        21.0      3       5
+
+    Valve hours
+    Zone  1. all open
+    z     06:00-08:00
+
+    Liters per person and dry hours (* marks the worst served, if it goes short)
+                         Need           1. all open
+    Block  Zone  People   L/p     L/p  dry h  loads
+    A      z         50  24.0    24.0    0.0      0
+    B      z         50  24.0    20.0*   4.0      1  source too low
+    C      z        100  24.0    20.0*   4.0      2  source too low
+
+    Water balance, in liters over 1 day
+    Timetable       Pumped    Trucked  Returned       Used  Added to tanks  Rounding
+    1. all open  1,200.000  3,000.000     0.000  4,200.000           0.000     0.000
+    """)
+}
+
+test "what doesn't fit is returned, and a fuller tank takes less from the pipes" with scenarios {
+  lines = """
+    tankers loads=10 size=2000 at=15:00
+    block A elevation=0 people=200
+    block B elevation=60 people=100
+    """
+
+  expect_report("--tries 0 --step 60", lines, """
+    300 people in 2 blocks and 1 zone.
+    The pump runs 06:00-08:00, in slots of 60 minutes.
+    Tankers bring up to 10 loads of 2,000 L at 15:00.
+    Figures are for a day in the long run, once the tanks have settled.
+
+    Timetables, fairest first
+                 Worst block  Worst block  Worst block  Blocks  Whole camp  Loads   Loads
+    Timetable       need met     L/person    dry hours   short    L/person   sent  wanted
+    1. all open       100.0%         24.0          0.0       0        24.0      3       3
+
+    Valve hours
+    Zone  1. all open
+    z     06:00-08:00
+
+    Liters per person and dry hours (* marks the worst served, if it goes short)
+                         Need           1. all open
+    Block  Zone  People   L/p     L/p  dry h  loads
+    A      z        200  24.0    24.0    0.0      1
+    B      z        100  24.0    24.0    0.0      2  source too low
+
+    Water balance, in liters over 1 day
+    Timetable       Pumped    Trucked   Returned       Used  Added to tanks  Rounding
+    1. all open  3,400.000  6,000.000  2,200.000  7,200.000           0.000     0.000
+    """)
+}
+
+test "a block needs a road and tanks to get loads" with scenarios {
+  lines = """
+    tankers loads=9 size=500 at=00:00
+    default elevation=60 people=100 road=no
+    block A
+    block B road=yes tank=0
+    block C road=yes tank=80
+    block D road=yes people=25
+    """
+
+  expect_report("--tries 0 --step 60", lines, """
+    325 people in 4 blocks and 1 zone.
+    The pump runs 06:00-08:00, in slots of 60 minutes.
+    Tankers bring up to 9 loads of 500 L at 00:00.
+    Figures are for a day in the long run, once the tanks have settled.
+
+    Timetables, fairest first
+                 Worst block  Worst block  Worst block  Blocks  Whole camp  Loads   Loads
+    Timetable       need met     L/person    dry hours   short    L/person   sent  wanted
+    1. all open         0.0%          0.0         24.0       3         4.3      4       4
+
+    Valve hours
+    Zone  1. all open
+    z     06:00-08:00
+
+    Liters per person and dry hours (* marks the worst served, if it goes short)
+                         Need           1. all open
+    Block  Zone  People   L/p     L/p  dry h  loads
+    A      z        100  24.0     0.0*  24.0      0  source too low
+    B      z        100  24.0     0.0*  24.0      0  source too low
+    C      z        100  24.0     8.0   16.0      2  source too low
+    D      z         25  24.0    24.0    0.0      2  source too low
+
+    Water balance, in liters over 1 day
+    Timetable    Pumped    Trucked  Returned       Used  Added to tanks  Rounding
+    1. all open   0.000  2,000.000   600.000  1,400.000           0.000     0.000
+    """)
+}
+
+test "each timetable has its own plan" with scenarios {
+  lines = """
+    block L zone=low elevation=0 people=150 road=no
+    block H zone=high elevation=20 people=100
+    tankers loads=2 size=1500 at=12:00
+    """
+
+  expect_report("--tries 0 --step 60", lines, """
+    250 people in 2 blocks and 2 zones.
+    The pump runs 06:00-08:00, in slots of 60 minutes.
+    Tankers bring up to 2 loads of 1,500 L at 12:00.
+    Figures are for a day in the long run, once the tanks have settled.
+
+    Timetables, fairest first
+                    Worst block  Worst block  Worst block  Blocks  Whole camp  Loads   Loads
+    Timetable          need met     L/person    dry hours   short    L/person   sent  wanted
+    1. all open          100.0%         24.0          0.0       0        24.0      2       2
+    2. equal turns        50.0%         12.0         12.0       1        16.8      1       1
+
+    Valve hours
+    Zone  1. all open  2. equal turns
+    low   06:00-08:00  06:00-07:00
+    high  06:00-08:00  07:00-08:00
+
+    Liters per person and dry hours (* marks the worst served, if it goes short)
+                         Need           1. all open        2. equal turns
+    Block  Zone  People   L/p     L/p  dry h  loads     L/p  dry h  loads
+    L      low      150  24.0    24.0    0.0      0    12.0*  12.0      0
+    H      high     100  24.0    24.0    0.0      2    24.0    0.0      1
+
+    Water balance, in liters over 1 day
+    Timetable          Pumped    Trucked  Returned       Used  Added to tanks  Rounding
+    1. all open     3,600.000  3,000.000   600.000  6,000.000           0.000     0.000
+    2. equal turns  3,600.000  1,500.000   900.000  4,200.000           0.000     0.000
+    """)
+}
+
+test "fewer loads rank ahead of the operator's order" with scenarios {
+  lines = """
+    tankers loads=4 size=1500 at=12:00
+    block L zone=low elevation=0 people=50
+    block H zone=high elevation=20 people=150
+    timetable mine low=06:00-07:00 high=07:00-08:00
+    """
+
+  expect_report("--tries 0 --step 60", lines, """
+    200 people in 2 blocks and 2 zones.
+    The pump runs 06:00-08:00, in slots of 60 minutes.
+    Tankers bring up to 4 loads of 1,500 L at 12:00.
+    Figures are for a day in the long run, once the tanks have settled.
+
+    Timetables, fairest first
+                 Worst block  Worst block  Worst block  Blocks  Whole camp  Loads   Loads
+    Timetable       need met     L/person    dry hours   short    L/person   sent  wanted
+    1. all open       100.0%         24.0          0.0       0        24.0      1       1
+    2. mine           100.0%         24.0          0.0       0        24.0      2       2
+
+    Valve hours
+    Zone  1. all open  2. mine
+    low   06:00-08:00  06:00-07:00
+    high  06:00-08:00  07:00-08:00
+
+    Liters per person and dry hours (* marks the worst served, if it goes short)
+                         Need           1. all open               2. mine
+    Block  Zone  People   L/p     L/p  dry h  loads     L/p  dry h  loads
+    L      low       50  24.0    24.0    0.0      0    24.0    0.0      0
+    H      high     150  24.0    24.0    0.0      1    24.0    0.0      2
+
+    Water balance, in liters over 1 day
+    Timetable       Pumped    Trucked   Returned       Used  Added to tanks  Rounding
+    1. all open  3,600.000  1,500.000    300.000  4,800.000           0.000     0.000
+    2. mine      3,000.000  3,000.000  1,200.000  4,800.000           0.000     0.000
+    """)
+}
+
+test "loads come on the first day from empty tanks too" with scenarios {
+  lines = """
+    tankers loads=1 size=1700 at=09:20
+    default elevation=60
+    block A people=50
+    block B people=75
+    block C people=75
+    """
+
+  expect_report("--tries 0 --step 60 --from-empty 2", lines, """
+    200 people in 3 blocks and 1 zone.
+    The pump runs 06:00-08:00, in slots of 60 minutes.
+    Tankers bring up to 1 load of 1,700 L at 09:20.
+    Figures are for an average day in the first 2 days from empty tanks.
+
+    Timetables, fairest first
+                 Worst block  Worst block  Worst block  Blocks  Whole camp  Loads   Loads
+    Timetable       need met     L/person    dry hours   short    L/person   sent  wanted
+    1. all open         0.0%          0.0         24.0       3         7.0      1       5
+
+    Valve hours
+    Zone  1. all open
+    z     06:00-08:00
+
+    Liters per person and dry hours (* marks the worst served, if it goes short)
+                         Need           1. all open
+    Block  Zone  People   L/p     L/p  dry h  loads
+    A      z         50  24.0     0.0*  24.0      0  source too low
+    B      z         75  24.0    18.7    5.3      1  source too low
+    C      z         75  24.0     0.0*  24.0      0  source too low
+
+    Water balance, in liters over 2 days
+    Timetable    Pumped    Trucked  Returned       Used  Added to tanks  Rounding
+    1. all open   0.000  3,400.000     0.000  2,800.000         600.000     0.000
+    """)
+}
+
+test "with no loads to send, the report still says how many are wanted" with scenarios {
+  lines = """
+    tankers loads=0 size=1000 at=12:00
+    block A elevation=0 people=200
+    block B elevation=60 people=100
+    """
+
+  expect_report("--tries 0 --step 60", lines, """
+    300 people in 2 blocks and 1 zone.
+    The pump runs 06:00-08:00, in slots of 60 minutes.
+    Tankers bring up to 0 loads of 1,000 L at 12:00.
+    Figures are for a day in the long run, once the tanks have settled.
+
+    Timetables, fairest first
+                 Worst block  Worst block  Worst block  Blocks  Whole camp  Loads   Loads
+    Timetable       need met     L/person    dry hours   short    L/person   sent  wanted
+    1. all open         0.0%          0.0         24.0       2        12.0      0       5
+
+    Valve hours
+    Zone  1. all open
+    z     06:00-08:00
+
+    Liters per person and dry hours (* marks the worst served, if it goes short)
+                         Need           1. all open
+    Block  Zone  People   L/p     L/p  dry h  loads
+    A      z        200  24.0    18.0    6.0      0
+    B      z        100  24.0     0.0*  24.0      0  source too low
+
+    Water balance, in liters over 1 day
+    Timetable       Pumped  Trucked  Returned       Used  Added to tanks  Rounding
+    1. all open  3,600.000    0.000     0.000  3,600.000           0.000     0.000
+    """)
+}
+
+test "a mistake in the tankers line is reported with its line" with scenarios {
+  with_tool(() => {
+    lines = "block A elevation=0 people=50\ntankers loads=2 size=1000 at=24:00\n"
+    expect run_command("-", input: "{small_pump}\n{lines}") == CommandResult {
+      exit_code: 1,
+      stderr: "fair-hours: line 6: at must be a time from 00:00 to 23:59, not \"24:00\"\n",
+    }
+  })
+}

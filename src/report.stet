@@ -1,6 +1,7 @@
 // Words the comparison for the operator. `ranked` always has the fairest outcome first.
 import unicode { Align }
 import ./camps { Block, Camp }
+import ./clock
 import ./ranking { Service }
 import ./simulation { Outcome, Period }
 import ./tanks { Tank }
@@ -18,7 +19,7 @@ pub fn text(camp: Camp, period: Period, ranked: [Outcome]) -> Text {
     ranking_table(camp, period, ranked),
     valve_table(camp, ranked),
     block_table(camp, period, ranked),
-    balance_table(period, ranked),
+    balance_table(camp, period, ranked),
   ].join("\n")
 }
 
@@ -28,9 +29,21 @@ fn summary(camp: Camp, period: Period) -> Text {
   """
     {people.with_noun("person", "people")} in {camp.blocks.size.with_noun("block", "blocks")} and {camp.zones.size.with_noun("zone", "zones")}.
     The pump runs {pumping}, in slots of {camp.slots.minutes.with_noun("minute", "minutes")}.
-    Figures are for {period_text(period)}.
+    {tankers_line(camp)}Figures are for {period_text(period)}.
 
     """
+}
+
+fn tankers_line(camp: Camp) -> Text {
+  tankers = camp.tankers else return ""
+  loads = tankers.loads.with_noun("load", "loads")
+  liters = (tankers.size / 1000).with_commas()
+  "Tankers bring up to {loads} of {liters} L at {clock.time_text(tankers.at)}.\n"
+}
+
+// Cells that the report only has if the camp has tankers.
+fn if_tankers(camp: Camp, take cells: Row) -> Row {
+  if camp.tankers is none { [] } else { cells }
 }
 
 fn period_text(period: Period) -> Text {
@@ -42,8 +55,10 @@ fn period_text(period: Period) -> Text {
 
 fn ranking_table(camp: Camp, period: Period, ranked: [Outcome]) -> Text {
   headings: List<Row> = [
-    ["", "Worst block", "Worst block", "Worst block", "Blocks", "Whole camp"],
-    ["Timetable", "need met", "L/person", "dry hours", "short", "L/person"],
+    ["", "Worst block", "Worst block", "Worst block", "Blocks", "Whole camp"]
+      + if_tankers(camp, ["Loads", "Loads"]),
+    ["Timetable", "need met", "L/person", "dry hours", "short", "L/person"]
+      + if_tankers(camp, ["sent", "wanted"]),
   ]
 
   section(
@@ -65,19 +80,27 @@ fn ranking_rows(camp: Camp, period: Period, ranked: [Outcome]) -> List<Row> {
       and result[at][3] == dry_hours(outcome.tanks[worst], period)
   }
 
+  claim if camp.tankers is not none {
+    every at, outcome in ranked {
+      result[at][6] == outcome.plan.sent().with_commas()
+        and result[at][7] == outcome.plan.wanted.with_commas()
+    }
+  }
+
   people = camp.blocks.sum(block => block.people)
   List.filled_by(ranked.size, at => {
     outcome = ranked[at]
     worst = ranking.worst_block(outcome)
     tank = outcome.tanks[worst]
+    short = outcome.tanks.count(other => other.used < other.needed)
     [
       title(at, outcome),
       percent(tank),
       liters_per_person(tank.used, camp.blocks[worst].people, period),
       dry_hours(tank, period),
-      "{outcome.tanks.count(other => other.used < other.needed)}",
+      if camp.tankers is none { "{short}" } else { short.with_commas() },
       liters_per_person(outcome.tanks.sum(other => other.used), people, period),
-    ]
+    ] + if_tankers(camp, [outcome.plan.sent().with_commas(), outcome.plan.wanted.with_commas()])
   })
 }
 
@@ -92,16 +115,16 @@ fn valve_table(camp: Camp, ranked: [Outcome]) -> Text {
 
 fn block_table(camp: Camp, period: Period, ranked: [Outcome]) -> Text {
   heading = "Liters per person and dry hours (* marks the worst served, if it goes short)"
-  section(heading, block_headings(ranked) + block_rows(camp, period, ranked), left_columns: 2)
+  section(heading, block_headings(camp, ranked) + block_rows(camp, period, ranked), left_columns: 2)
 }
 
-fn block_headings(ranked: [Outcome]) -> List<Row> {
+fn block_headings(camp: Camp, ranked: [Outcome]) -> List<Row> {
   claim result.size == 2
   claim every column, outcome in ranked { result[0][4 + column] == title(column, outcome) }
 
   [
     ["", "", "", "Need"] + titles(ranked),
-    ["Block", "Zone", "People", "L/p"] + ranked.map(_ => cell("L/p", "dry h", " ")),
+    ["Block", "Zone", "People", "L/p"] + ranked.map(_ => cell(camp, "L/p", " ", "dry h", "loads")),
   ]
 }
 
@@ -110,9 +133,16 @@ fn block_rows(camp: Camp, period: Period, ranked: [Outcome]) -> List<Row> {
   claim result.size == camp.blocks.size
   claim every at, block in camp.blocks { result[at][0] == block.name }
 
-  // In each timetable's column, it has the figures of its own tank under that timetable.
+  // In each timetable's column, it has the figures of its own tank and loads under that timetable.
   claim every at, block in camp.blocks, column, outcome in ranked {
-    result[at][4 + column] == figures(block, outcome.tanks[at], period, worst_service(outcome))
+    result[at][4 + column] == figures(
+      camp,
+      block,
+      outcome.tanks[at],
+      outcome.plan.loads[at],
+      period,
+      worst_service(outcome),
+    )
   }
 
   worst = ranked.map(outcome => worst_service(outcome))
@@ -120,7 +150,14 @@ fn block_rows(camp: Camp, period: Period, ranked: [Outcome]) -> List<Row> {
     block = camp.blocks[at]
     var row = describe(camp, block) + List.filled_by(
       ranked.size,
-      column => figures(block, ranked[column].tanks[at], period, worst[column]),
+      column => figures(
+        camp,
+        block,
+        ranked[column].tanks[at],
+        ranked[column].plan.loads[at],
+        period,
+        worst[column],
+      ),
     )
     if not camp.network.can_reach(camp.network.outlets[at]) { row.push("source too low") }
     row
@@ -129,10 +166,23 @@ fn block_rows(camp: Camp, period: Period, ranked: [Outcome]) -> List<Row> {
 
 fn worst_service(outcome: Outcome) -> Service { ranking.standing(outcome)[0] }
 
-fn figures(block: Block, tank: Tank, period: Period, worst: Service) -> Text {
+fn figures(
+  camp: Camp,
+  block: Block,
+  tank: Tank,
+  loads: Size,
+  period: Period,
+  worst: Service,
+) -> Text {
   is_marked = ranking.service(tank) == worst and tank.used < tank.needed
   liters = liters_per_person(tank.used, block.people, period)
-  cell(liters, dry_hours(tank, period), if is_marked { "*" } else { " " })
+  cell(
+    camp,
+    liters,
+    if is_marked { "*" } else { " " },
+    dry_hours(tank, period),
+    loads.with_commas(),
+  )
 }
 
 fn describe(camp: Camp, block: Block) -> Row {
@@ -140,14 +190,22 @@ fn describe(camp: Camp, block: Block) -> Row {
   [block.name, camp.zones[block.zone], block.people.with_commas(), need.to_fixed(1)]
 }
 
-fn balance_table(period: Period, ranked: [Outcome]) -> Text {
-  var rows: List<Row> = [["Timetable", "Pumped", "Used", "Added to tanks", "Rounding"]]
+fn balance_table(camp: Camp, period: Period, ranked: [Outcome]) -> Text {
+  var rows: List<Row> = [
+    ["Timetable", "Pumped"]
+      + if_tankers(camp, ["Trucked", "Returned"])
+      + ["Used", "Added to tanks", "Rounding"],
+  ]
   for at, outcome in ranked {
+    trucked = outcome.tanks.sum(tank => tank.trucked)
+    returned = outcome.tanks.sum(tank => tank.returned)
     used = outcome.tanks.sum(tank => tank.used)
     stored = outcome.tanks.sum(tank => tank.level - tank.opening)
-    volumes: List<Int> = [outcome.pumped, used, stored, outcome.pumped - used - stored]
+    rounding = outcome.pumped + trucked - returned - used - stored
     rows.push(
-      [title(at, outcome)] + volumes.map(volume => Liters.units(volume).text().with_commas())
+      [title(at, outcome), volume_text(outcome.pumped)]
+        + if_tankers(camp, [volume_text(trucked), volume_text(returned)])
+        + [volume_text(used), volume_text(stored), volume_text(rounding)]
     )
   }
 
@@ -164,9 +222,12 @@ fn section(heading: Str, rows: [Row], left_columns: Size) -> Text {
 fn title(at: Size, outcome: Outcome) -> Text { "{at + 1}. {outcome.timetable.name}" }
 fn titles(ranked: [Outcome]) -> Row { List.filled_by(ranked.size, at => title(at, ranked[at])) }
 
-fn cell(liters: Str, hours: Str, mark: Str) -> Text {
-  "{liters.pad_start(6)}{mark}{hours.pad_start(6)}"
+fn cell(camp: Camp, liters: Str, mark: Str, hours: Str, loads: Str) -> Text {
+  shown_loads = if camp.tankers is none { "" } else { loads.pad_start(7) }
+  "{liters.pad_start(6)}{mark}{hours.pad_start(6)}{shown_loads}"
 }
+
+fn volume_text(volume: Int) -> Text { Liters.units(volume).text().with_commas() }
 
 fn days_text(days: Int) -> Text { days.with_noun("day", "days") }
 

@@ -148,3 +148,18 @@ test "the valve hours in each column give the figures in that column" (seed: u32
     share_above = shown_share
   }
 }
+
+test "roads make no difference without tankers" {
+  expect report_of("default road=no\n{by_hand}") == report_of(by_hand)
+}
+
+test "with tankers, counts have commas" {
+  var camp_text = "{by_hand}\ntankers loads=10000 size=1 at=12:00\ndefault zone=a elevation=20"
+  for at in 0..1000 { camp_text += "\nblock far{at} road=no" }
+
+  camp_text += "\nblock big people=100 tank=90000"
+  sections = report_of(camp_text.replace("zone=b", "zone=a")).split_text("\n\n").map(it => copy it)
+  expect sections[0].contains("Tankers bring up to 10,000 loads of 1 L at 12:00.")
+  expect words_in(sections[1], 3)[0].last_items(4) == ["1,003", "5.6", "10,000", "73,080"]
+  expect sections[3].contains(" 10,000  source too low")
+}
