@@ -1,7 +1,13 @@
 # Notes
 
 ## Open questions
-None.
+- **Which gives way when "exactly at `at`" and "never less water" clash?** If `at` falls inside a
+  step of pumping, cutting that step changes its flows, even with no loads. That alone can leave a
+  block with less than it has without tankers: up to 0.2 L a person in trials with steps of 5
+  minutes, and 10 L with steps of 60. We keep rule 8. Where the cut would cost any block more than
+  0.01% of its need plus 10 mL, that timetable's step stays whole, and its loads go in as the step
+  begins. It can't happen if `at` is a multiple of the step, or outside the pumping hours. The
+  alternative is always to cut, and to count the loss as the step's own error.
 
 ## Rules that must always hold
 1. Every zone gets piped water in whole time slots, at least one a day, and only while the pump runs.
@@ -29,7 +35,8 @@ None.
   timetables, in their order.
 - A plan begins with what each block uses in the report without the `tankers` line. With
   `--from-empty` that's its average day, unrounded. A block that's a milliliter short can get a load.
-- Loads go in before that minute's pumping and drawing, on the first day too, and a step is cut there.
+- Loads go in before that minute's pumping and drawing, on the first day too, and a step is cut there,
+  even if none are sent. The open question above has the one exception.
 - A plan counts its loads in full, and isn't made again if some of their water is returned.
 - `road` has to be `yes` or `no`, even if there's no `tankers` line.
 - Several zones may be open in one slot, and a slot may have none open.

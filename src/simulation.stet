@@ -165,7 +165,17 @@ pub fn Simulation.run(self, timetable: Timetable) -> Outcome {
 
   piped = @run_plan(timetable, Plan.empty(@camp.blocks.size), @steps)
   tankers = @camp.tankers else return piped
-  @run_plan(timetable, Plan(tankers, @camp.blocks, piped.tanks, @period.days()), @tanker_steps)
+  plan = Plan(tankers, @camp.blocks, piped.tanks, @period.days())
+  trucked = @run_plan(timetable, plan, @tanker_steps)
+  if @tanker_steps.size == @steps.size or is_none_worse_off(piped, trucked) { return trucked }
+
+  // Loads only ever leave more pressure for others, but the cut changes how a float valve's flow is
+  // spread, and that can cost a block water. So here the loads go in as their whole step begins.
+  @run_plan(timetable, plan, @steps)
+}
+
+fn is_none_worse_off(before: Outcome, after: Outcome) -> Bool {
+  every at, tank in before.tanks { after.tanks[at].used >= tank.used - slack(tank) }
 }
 
 fn Simulation.run_plan(self, timetable: Timetable, plan: Plan, steps: [Step]) -> Outcome {
@@ -234,11 +244,14 @@ fn Simulation.run_until_settled(
 // Blocks may fill one after another, and each then takes a few days.
 fn max_days_to_settle(block_count: Size) -> Int { 1000 + 10 * block_count }
 
-// The slack is a tenth of the finest share that the ranking sees, and a little for rounding. A tank
-// that began empty gets none, since a few drops keep it from being dry until someone draws them.
+// A tenth of the finest share that the ranking sees, and a little for rounding.
+fn slack(tank: Tank) -> Milliliters { tank.needed / 10_000 + 10 }
+
+// A tank that began empty gets no slack, since a few drops keep it from being dry until someone
+// draws them.
 fn has_settled(tank: Tank) -> Bool {
   if tank.opening == 0 and tank.level > 0 { return false }
-  (tank.days_later().level - tank.opening).abs() <= tank.needed / 10_000 + 10
+  (tank.days_later().level - tank.opening).abs() <= slack(tank)
 }
 
 fn Simulation.run_days(

@@ -415,3 +415,47 @@ test "a tank that a load would take decades to fill is full on the settled day" 
   tank = run_camp(text, :settled).tanks[0]
   expect (tank.level, tank.returned, tank.dry_minutes) == (99_280_000, 1000, 0)
 }
+
+// This has its own idea of rounding: a fifth of the finest share that the report shows.
+fn expect_no_harm(without: Outcome, trucked: Outcome) {
+  for at, tank in without.tanks {
+    expect trucked.tanks[at].used >= tank.used - tank.needed / 5000
+  }
+}
+
+test "cutting a step for the tankers doesn't cost a block its water" {
+  // `near` only has pressure while the flow to `low` is spread over the whole hour.
+  text = """
+    source tower head=30 max_flow=3
+    pumping 06:00-07:00
+    default zone=z need=35
+    block near from=tower elevation=18 length=453 diameter=35 tank=1000 households=10 people=90 road=no
+    block top from=near elevation=29 length=22 diameter=34 tank=50 households=25 people=282
+    block low from=tower elevation=5 length=854 diameter=74 tank=200 households=51 people=216
+    timetable t z=06:00-07:00
+    """
+
+  trucked = run_camp("{text}\ntankers loads=2 size=500 at=06:40", :first_days(2), step: 60)
+  expect_no_harm(run_camp(text, :first_days(2), step: 60), trucked)
+  expect trucked.tanks.map(tank => tank.trucked) == [0, 2_000_000, 0]
+}
+
+test "in any network, tankers follow their plan and leave no block worse off" (
+  seed: u32,
+  step: StepMinutes,
+) {
+  var rng = random.new(seed)
+  text = random_camp(seed).0.replace("zone=z0", each("zone=z0", "zone=z0 road=no"))
+  (loads, size) = (rng.below(12), [1, 500, 8000][rng.below(3)])
+  time = clock.time_text((22 * 60 + rng.below(8 * 60)) % 1440)
+  trucked_text = "{text}\ntankers loads={loads} size={size} at={time}"
+  camp = camps.parse(trucked_text)
+  tankers = camp.tankers else panic("the line was just added")
+  for period in [Period.settled, Period.first_days(2)] {
+    (without, trucked) = (run_camp(text, period, step), run_camp(trucked_text, period, step))
+    expect_no_harm(without, trucked)
+    expect trucked.plan == Plan(tankers, camp.blocks, without.tanks, period.days())
+    expect trucked.tanks.map(tank => tank.trucked)
+      == trucked.plan.loads.map(count => period.days() * count * size * 1000)
+  }
+}
