@@ -272,8 +272,8 @@ fn extreme(edit rng: random.Rng, name: Str, values: [Str]) -> Text {
   " {name}={values[rng.below(values.size)]}"
 }
 
-test "volumes balance at the ends of every range" (seed: u32, period: Period) {
-  var rng = random.new(seed), text = "pumping 06:00-08:00\nsource n0 head=9000"
+fn extreme_camp(edit rng: random.Rng) -> Text {
+  var text = "pumping 06:00-08:00\nsource n0 head=9000"
   text += extreme(edit rng, "max_flow", ["0.001", "10", "100000"])
   for at in 1..=rng.between(1, 6) {
     text += "\nblock n{at} from=n{rng.below(at)} zone=z"
@@ -287,25 +287,45 @@ test "volumes balance at the ends of every range" (seed: u32, period: Period) {
     text += extreme(edit rng, "inlet", ["0.1", "10", "10000"])
   }
 
-  expect run_camp("{text}\ntimetable t z=06:00-08:00", period, step: 60) succeeds
+  "{text}\ntimetable t z=06:00-08:00"
 }
 
-fn expect_same_without_skipping(seed: Int) {
-  camp = camps.parse(random_camp(seed).0)
+test "volumes balance at the ends of every range" (seed: u32, period: Period) {
+  var rng = random.new(seed)
+  expect run_camp(extreme_camp(edit rng), period, step: 60) succeeds
+}
+
+test "so they do with tankers, and no block is worse off" (seed: u32, period: Period) {
+  var rng = random.new(seed)
+  text = extreme_camp(edit rng)
+  var line = "\ntankers"
+  line += extreme(edit rng, "loads", ["0", "1", "10000"])
+  line += extreme(edit rng, "size", ["1", "8000", "100000"])
+  line += extreme(edit rng, "at", ["00:00", "06:01", "07:00", "23:59"])
+  expect_no_harm(run_camp(text, period, step: 60), run_camp(text + line, period, step: 60))
+}
+
+fn expect_same_without_skipping(seed: Int, tankers: Str = "") {
+  camp = camps.parse("{random_camp(seed).0}\n{tankers}")
   run = Simulation(camp, :settled, 60)
+  settled = run.run(camp.timetables[0])
   var plain = camp.blocks.map(block => Tank(block.capacity)), before = List<Tank>()
   while before.map(tank => tank.level / 10) != plain.map(tank => tank.level / 10) {
     before = plain
-    _ = run.run_day(camp.timetables[0], Plan.empty(plain.size), run.steps, edit plain)
+    _ = run.run_day(camp.timetables[0], settled.plan, run.steps, edit plain)
   }
 
-  for at, tank in run.run(camp.timetables[0]).tanks {
+  for at, tank in settled.tanks {
     expect is_near(tank.used, plain[at].used - before[at].used, tank.needed / 1000)
   }
 }
 
 test "the settled day is the one that comes if no days are skipped" (seed: u32) {
   expect_same_without_skipping(seed)
+}
+
+test "so it is with loads" (seed: u32) {
+  expect_same_without_skipping(seed, "tankers loads=9 size=2000 at={each("00:00", "12:00")}")
 }
 
 test "a tank that ran dry before it gained isn't skipped ahead" {
