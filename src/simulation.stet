@@ -52,18 +52,16 @@ spec fn are_a_day_in(camp: Camp, steps: [Step]) -> Bool {
     and every step in steps { step.is_in(camp) }
 }
 
-// What all runs on one camp have in common. `steps` take no account of tankers. If there are any,
-// `tanker_steps` are also cut where they unload.
+// What all runs on one camp have in common. `steps` take no account of tankers. If those unload
+// partway through one, `cut_steps` are the same with that one cut in two.
 pub type Simulation {
   pub readonly camp: Camp,
   pub readonly period: Period,
   steps: List<Step>,
-  tanker_steps: List<Step>,
+  cut_steps: List<Step>?,
 }
   claim are_a_day_in(@camp, @steps)
-  claim if @camp.tankers is some(tankers) {
-    are_a_day_in(@camp, @tanker_steps) and are_cut_at(tankers.at, @tanker_steps)
-  }
+  claim if @cut_steps is some(cut) { are_a_day_in(@camp, cut) }
 
 pub fn Period.days(self) -> Days {
   match self {
@@ -74,15 +72,24 @@ pub fn Period.days(self) -> Days {
 
 pub fn Simulation.new(take camp: Camp, period: Period, step_minutes: StepMinutes) -> Simulation {
   claim identical(result.camp, old camp) and result.period == period
-
-  steps = steps_of_day(camp, step_minutes, cut: 0)
-  tanker_steps = if camp.tankers is some(tankers) {
-    steps_of_day(camp, step_minutes, tankers.at)
-  } else {
-    []
+  claim if result.camp.tankers is some(tankers) {
+    are_cut_at(tankers.at, result.cut_steps else result.steps)
   }
 
-  Simulation { camp, period, steps, tanker_steps }
+  var simulation = Simulation.uncut(camp, period, step_minutes)
+  if camp.tankers is some(tankers) and not simulation.steps.any(step => step.start == tankers.at) {
+    simulation.cut_steps = steps_of_day(camp, step_minutes, tankers.at)
+  }
+
+  simulation
+}
+
+// For rough runs, which are quicker if loads go in as the step that they fall in begins.
+pub fn Simulation.uncut(take camp: Camp, period: Period, step_minutes: StepMinutes) -> Simulation {
+  claim identical(result.camp, old camp) and result.period == period
+
+  steps = steps_of_day(camp, step_minutes, cut: 0)
+  Simulation { camp, period, steps, cut_steps: none }
 }
 
 fn steps_of_day(camp: Camp, step_minutes: StepMinutes, cut: Minute) -> List<Step> {
@@ -166,11 +173,13 @@ pub fn Simulation.run(self, timetable: Timetable) -> Outcome {
   piped = @run_plan(timetable, Plan.empty(@camp.blocks.size), @steps)
   tankers = @camp.tankers else return piped
   plan = Plan(tankers, @camp.blocks, piped.tanks, @period.days())
-  trucked = @run_plan(timetable, plan, @tanker_steps)
-  if @tanker_steps.size == @steps.size or is_none_worse_off(piped, trucked) { return trucked }
+  if @cut_steps is some(cut) {
+    // Loads only ever leave more pressure for others, but a cut changes how a float valve's flow is
+    // spread. If that costs a block water, the step stays whole, and the loads go in as it begins.
+    trucked = @run_plan(timetable, plan, cut)
+    if is_none_worse_off(piped, trucked) { return trucked }
+  }
 
-  // Loads only ever leave more pressure for others, but the cut changes how a float valve's flow is
-  // spread, and that can cost a block water. So here the loads go in as their whole step begins.
   @run_plan(timetable, plan, @steps)
 }
 
