@@ -59,6 +59,7 @@ pub type Simulation {
   pub readonly period: Period,
   steps: List<Step>,
   cut_steps: List<Step>?,
+  is_rough: Bool,
 }
   claim are_a_day_in(@camp, @steps)
   claim if @cut_steps is some(cut) { are_a_day_in(@camp, cut) }
@@ -76,20 +77,22 @@ pub fn Simulation.new(take camp: Camp, period: Period, step_minutes: StepMinutes
     are_cut_at(tankers.at, result.cut_steps else result.steps)
   }
 
-  var simulation = Simulation.uncut(camp, period, step_minutes)
-  if camp.tankers is some(tankers) and not simulation.steps.any(step => step.start == tankers.at) {
-    simulation.cut_steps = steps_of_day(camp, step_minutes, tankers.at)
+  steps = steps_of_day(camp, step_minutes, cut: 0)
+  var cut_steps: List<Step>? = none
+  if camp.tankers is some(tankers) and steps.any(step => step.start < tankers.at < step.end) {
+    cut_steps = steps_of_day(camp, step_minutes, tankers.at)
   }
 
-  simulation
+  Simulation { camp, period, steps, cut_steps, is_rough: false }
 }
 
-// For rough runs, which are quicker if loads go in as the step that they fall in begins.
-pub fn Simulation.uncut(take camp: Camp, period: Period, step_minutes: StepMinutes) -> Simulation {
+// For runs that aren't reported, which are quicker with tankers. No step is cut for those, and the
+// long run with loads goes on from the one without, since loads only ever make tanks fuller.
+pub fn Simulation.rough(take camp: Camp, period: Period, step_minutes: StepMinutes) -> Simulation {
   claim identical(result.camp, old camp) and result.period == period
 
   steps = steps_of_day(camp, step_minutes, cut: 0)
-  Simulation { camp, period, steps, cut_steps: none }
+  Simulation { camp, period, steps, cut_steps: none, is_rough: true }
 }
 
 fn steps_of_day(camp: Camp, step_minutes: StepMinutes, cut: Minute) -> List<Step> {
@@ -170,25 +173,38 @@ pub fn Simulation.run(self, timetable: Timetable) -> Outcome {
     ).abs() <= 1000 * @camp.blocks.size * @period.days() + result.pumped / 1_000_000_000_000
   }
 
-  piped = @run_plan(timetable, Plan.empty(@camp.blocks.size), @steps)
+  piped = @run_without_tankers(timetable)
   tankers = @camp.tankers else return piped
   plan = Plan(tankers, @camp.blocks, piped.tanks, @period.days())
   if @cut_steps is some(cut) {
     // Loads only ever leave more pressure for others, but a cut changes how a float valve's flow is
     // spread. If that costs a block water, the step stays whole, and the loads go in as it begins.
-    trucked = @run_plan(timetable, plan, cut)
+    trucked = @run_plan(timetable, plan, cut, @empty_tanks())
     if is_none_worse_off(piped, trucked) { return trucked }
   }
 
-  @run_plan(timetable, plan, @steps)
+  goes_on = @is_rough and @period is :settled
+  start = if goes_on { piped.tanks.map(tank => tank.days_later()) } else { @empty_tanks() }
+  @run_plan(timetable, plan, @steps, start)
 }
+
+fn Simulation.run_without_tankers(self, timetable: Timetable) -> Outcome {
+  @run_plan(timetable, Plan.empty(@camp.blocks.size), @steps, @empty_tanks())
+}
+
+fn Simulation.empty_tanks(self) -> List<Tank> { @camp.blocks.map(block => Tank(block.capacity)) }
 
 fn is_none_worse_off(before: Outcome, after: Outcome) -> Bool {
   every at, tank in before.tanks { after.tanks[at].used >= tank.used - slack(tank) }
 }
 
-fn Simulation.run_plan(self, timetable: Timetable, plan: Plan, steps: [Step]) -> Outcome {
-  var all_tanks = @camp.blocks.map(block => Tank(block.capacity))
+fn Simulation.run_plan(
+  self,
+  timetable: Timetable,
+  plan: Plan,
+  steps: [Step],
+  take all_tanks: List<Tank>,
+) -> Outcome {
   liters = match @period {
     :settled => @run_until_settled(timetable, plan, steps, edit all_tanks)
     :first_days(days) => @run_days(timetable, plan, steps, edit all_tanks, days)

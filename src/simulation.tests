@@ -479,3 +479,13 @@ test "in any network, tankers follow their plan and leave no block worse off" (
       == trucked.plan.loads.map(count => period.days() * count * size * 1000)
   }
 }
+
+test "a rough run gives the same water, if the tankers come between two steps" (seed: u32) {
+  camp = camps.parse("{random_camp(seed).0}\ntankers loads=9 size=2000 at=23:00")
+  for period in [Period.settled, Period.first_days(2)] {
+    rough = Simulation.rough(camp, period, 60).run(camp.timetables[0])
+    for at, tank in Simulation(camp, period, 60).run(camp.timetables[0]).tanks {
+      expect is_near(rough.tanks[at].used, tank.used, tank.needed / 2000)
+    }
+  }
+}
