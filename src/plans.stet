@@ -1,33 +1,60 @@
 // Which blocks the tankers' loads go to.
-import ./camps { Block, Tankers }
+import ./camps { Block, Camp, Tankers }
 import ./tanks { Tank }
 
-// `loads` has each block's loads a day. `wanted` is how many would be sent if they never ran out.
-pub data Plan { loads: List<Size>, wanted: Size }
+// `loads` has each block's loads a day, and `sent` is their sum. `wanted` is how many would be sent
+// if they never ran out.
+pub data Plan { loads: List<Size>, sent: Size, wanted: Size }
 
 // A block's place in the queue for a load, where the least goes first: its share of its need in
 // thousandths, its need negated, and its number.
 type Place = (Int, Int, Size)
 
 pub fn Plan.empty(block_count: Size) -> Plan {
-  Plan { loads: List.filled(block_count, 0), wanted: 0 }
+  Plan { loads: List.filled(block_count, 0), sent: 0, wanted: 0 }
 }
 
-pub fn Plan.sent(self) -> Size { @loads.sum() }
+// The milliliters that are trucked to a block each day.
+pub spec fn Plan.volume(self, camp: Camp, block: Int) -> Int {
+  (@loads.get(block) else 0) * (camp.tankers?.size else 0)
+}
+
+// Whether a block that has `loads` a day so far can take another.
+spec fn can_take(block: Block, piped: Tank, days: Int, size: Int, loads: Int) -> Bool {
+  block.has_road
+    and piped.used + loads * (size * days) < piped.needed
+    and loads * size < piped.capacity
+}
 
 // Gives out the loads one at a time. `piped` has each block's tank after `days` without tankers.
 pub fn Plan.new(tankers: Tankers, blocks: [Block], piped: [Tank], days: Int) -> Plan {
   require days > 0 and piped.size == blocks.size
+  claim result.loads.size == blocks.size and result.loads.sum() == result.sent
+  claim result.sent == min(tankers.loads, result.wanted)
+
+  // A block could take the last load that it got, and none is kept back while a block can take it.
+  claim every at, loads in result.loads {
+    loads == 0 or can_take(blocks[at], piped[at], days, tankers.size, loads - 1)
+  }
+
+  claim result.sent == tankers.loads or every at, loads in result.loads {
+    not can_take(blocks[at], piped[at], days, tankers.size, loads)
+  }
 
   // The tanks' counts are for all of the days, and so is this.
   load = tankers.size * days
-  wanted = List.filled_by(blocks.size, at => {
-    if blocks[at].has_road { loads_wanted(piped[at], tankers.size, days) } else { 0 }
-  })
+  wanted =
+    List.filled_by(blocks.size, at => loads_wanted(blocks[at], piped[at], days, tankers.size))
 
   var loads: List<Size> = List.filled(blocks.size, 0), left = tankers.loads
   var queue = Heap.of(List.filled_by(blocks.size, at => place(at, piped[at], 0)), (a, b) => a < b)
   while left > 0 {
+    invariant loads.size == blocks.size and left >= 0 and loads.sum() + left == tankers.loads
+    invariant every at, count in loads {
+      count <= wanted[at]
+        and (count == wanted[at] or any waiting in queue.items() { waiting.2 == at })
+    }
+
     (_, _, at) = queue.pop((a, b) => a < b) else break
     if loads[at] == wanted[at] { continue }
     loads[at] += 1
@@ -35,13 +62,17 @@ pub fn Plan.new(tankers: Tankers, blocks: [Block], piped: [Tank], days: Int) -> 
     queue.push(place(at, piped[at], loads[at] * load), (a, b) => a < b)
   }
 
-  Plan { loads, wanted: wanted.sum() }
+  Plan { loads, sent: tankers.loads - left, wanted: wanted.sum() }
 }
 
 // The fewest daily loads that meet a block's need, or else that are as much as its tanks hold.
-fn loads_wanted(piped: Tank, size: Int, days: Int) -> Size {
+fn loads_wanted(block: Block, piped: Tank, days: Int, size: Int) -> Size {
   require size > 0 and days > 0
+  claim every loads: Size {
+    (loads < result) == can_take(block, piped, days, size, loads)
+  }
 
+  if not block.has_road { return 0 }
   min((piped.needed - piped.used).ceil_div(size * days), piped.capacity.ceil_div(size))
 }
 

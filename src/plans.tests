@@ -43,7 +43,7 @@ test "a block gets none without a road, tanks or a shortage" {
     Given { need: 100, used: 99 },
   ]
 
-  expect plan_for(given, 9, 10) == Plan { loads: [0, 0, 0, 1], wanted: 1 }
+  expect plan_for(given, 9, 10) == Plan { loads: [0, 0, 0, 1], sent: 1, wanted: 1 }
 }
 
 test "a block's loads stop once they're as much as its tanks hold" {
@@ -54,7 +54,7 @@ test "a block's loads stop once they're as much as its tanks hold" {
 test "billions of loads wanted are counted without giving them out" {
   given = List.filled(50, Given { need: 100_000_000_000, capacity: 10_000_000_000_000 })
   plan = plan_for(given, 10_000, 1000, days: 366)
-  expect (plan.sent(), plan.wanted) == (10_000, 5_000_000_000)
+  expect (plan.sent, plan.wanted) == (10_000, 5_000_000_000)
 }
 
 // The rule as the owner worded it, which looks at every block for every load.
@@ -91,6 +91,7 @@ test "a plan matches the model" (seed: u32) {
 
   expect plan_for(given, available, size, days) == Plan {
     loads: model_loads(given, available, size, days),
+    sent: model_loads(given, available, size, days).sum(),
     wanted: model_loads(given, 1_000_000, size, days).sum(),
   }
 }

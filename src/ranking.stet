@@ -39,7 +39,14 @@ pub fn standing(outcome: Outcome) -> List<Service> {
 }
 
 pub fn is_better(a: Outcome, b: Outcome) -> Bool {
-  (standing(a), -a.plan.sent()) > (standing(b), -b.plan.sent())
+  (mine, theirs) = (standing(a), standing(b))
+  mine > theirs or (mine == theirs and a.plan.sent < b.plan.sent)
+}
+
+// `is_better` is an order that outcomes can be sorted by.
+pub proof fn is_an_order(a: Outcome, b: Outcome, c: Outcome) {
+  claim not (is_better(a, b) and is_better(b, a))
+  claim not is_better(a, c) or is_better(a, b) or is_better(b, c)
 }
 
 // Some block under `b` gets no more of its need than the worst-served block under `a`.
@@ -53,22 +60,33 @@ pub spec fn worst_is_no_worse(a: Outcome, b: Outcome) -> Bool {
 pub fn rank(outcomes: [Outcome]) -> List<Outcome> {
   require every outcome in outcomes { outcome.tanks.size > 0 }
   claim is_permutation(result, outcomes)
+  claim every i in 0..result.size, j in i..result.size { not is_better(result[j], result[i]) }
   claim every i in 0..result.size, j in i..result.size {
     not (standing(result[j]) > standing(result[i]))
   }
 
   // Where all blocks tie, fewer loads come first.
   claim every i in 0..result.size, j in i..result.size {
-    if standing(result[i]) == standing(result[j]) { result[i].plan.sent() <= result[j].plan.sent() }
+    if standing(result[i]) == standing(result[j]) { result[i].plan.sent <= result[j].plan.sent }
   }
 
   claim every i in 0..result.size, j in i..result.size { worst_is_no_worse(result[i], result[j]) }
 
+  prove is_strict_weak_order(outcomes, (a, b) => is_better(a, b)) by {
+    prove every a in outcomes, b in outcomes { not (is_better(a, b) and is_better(b, a)) } by {
+      is_an_order(a, b, b)
+    }
+
+    prove every a in outcomes, b in outcomes, c in outcomes {
+      not is_better(a, c) or is_better(a, b) or is_better(b, c)
+    } by {
+      is_an_order(a, b, c)
+    }
+  }
+
   var ranked = copy outcomes
   ranked.sort_with((a, b) => is_better(a, b))
-  prove every i in 0..ranked.size, j in i..ranked.size {
-    not (standing(ranked[j]) > standing(ranked[i]))
-  }
+  prove every i in 0..ranked.size, j in i..ranked.size { not is_better(ranked[j], ranked[i]) }
 
   ranked
 }

@@ -11,7 +11,8 @@ type Liters = Decimal(3)
 
 pub fn text(camp: Camp, period: Period, ranked: [Outcome]) -> Text {
   proved require every outcome in ranked {
-    camp.can_use(outcome.timetable) and simulation.are_books_for(camp, period.days(), outcome.tanks)
+    camp.can_use(outcome.timetable)
+      and simulation.are_books_for(camp, outcome.plan, period.days(), outcome.tanks)
   }
 
   [
@@ -82,7 +83,7 @@ fn ranking_rows(camp: Camp, period: Period, ranked: [Outcome]) -> List<Row> {
 
   claim if camp.tankers is not none {
     every at, outcome in ranked {
-      result[at][6] == outcome.plan.sent().with_commas()
+      result[at][6] == outcome.plan.sent.with_commas()
         and result[at][7] == outcome.plan.wanted.with_commas()
     }
   }
@@ -100,7 +101,7 @@ fn ranking_rows(camp: Camp, period: Period, ranked: [Outcome]) -> List<Row> {
       dry_hours(tank, period),
       if camp.tankers is none { "{short}" } else { short.with_commas() },
       liters_per_person(outcome.tanks.sum(other => other.used), people, period),
-    ] + if_tankers(camp, [outcome.plan.sent().with_commas(), outcome.plan.wanted.with_commas()])
+    ] + if_tankers(camp, [outcome.plan.sent.with_commas(), outcome.plan.wanted.with_commas()])
   })
 }
 

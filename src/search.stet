@@ -24,7 +24,7 @@ pub fn improve(simulation: Simulation, start: Outcome, tries: Size) -> Outcome? 
   claim if succeeds and result is some(found) { ranking.is_better(found, start) }
   claim if succeeds and result is some(found) { simulation.gives(found) }
 
-  if start.tanks.all(tank => tank.dry_minutes == 0) and start.plan.sent() == 0 { return none }
+  if start.tanks.all(tank => tank.dry_minutes == 0) and start.plan.sent == 0 { return none }
   rough = Simulation.rough(simulation.camp, simulation.period, rough_step)
   found = simulation.run(try search(rough, start.timetable.turns(), tries))
   if ranking.is_better(found, start) { found } else { none }

@@ -125,17 +125,23 @@ fn steps_of_day(camp: Camp, step_minutes: StepMinutes, cut: Minute) -> List<Step
   steps
 }
 
-// Each tank is its own block's, and has been asked for that block's whole need on each of the days.
-pub spec fn are_books_for(camp: Camp, days: Int, all_tanks: [Tank]) -> Bool {
-  all_tanks.size == camp.blocks.size and every at, block in camp.blocks {
-    all_tanks[at].capacity == block.capacity and all_tanks[at].needed == days * block.daily_need
-  }
+// Each tank is its own block's. On each of the days it has been asked for that block's whole need,
+// and has been brought its loads.
+pub spec fn are_books_for(camp: Camp, plan: Plan, days: Int, all_tanks: [Tank]) -> Bool {
+  all_tanks.size == camp.blocks.size
+    and plan.loads.size == camp.blocks.size
+    and every at, block in camp.blocks {
+      all_tanks[at].capacity == block.capacity
+        and all_tanks[at].needed == days * block.daily_need
+        and all_tanks[at].trucked == days * plan.volume(camp, at)
+    }
 }
 
-// No block that's out of the source's reach has had a drop.
-pub spec fn stay_dry(camp: Camp, all_tanks: [Tank]) -> Bool {
+// No block that's out of the source's reach has had a drop, except from its own loads.
+pub spec fn stay_dry(camp: Camp, plan: Plan, all_tanks: [Tank]) -> Bool {
   all_tanks.size == camp.blocks.size and every at, tank in all_tanks {
-    camp.network.is_above(camp.network.outlets[at]) or tank.opening + tank.received == 0
+    camp.network.is_above(camp.network.outlets[at])
+      or (tank.received == 0 and (plan.volume(camp, at) > 0 or tank.opening + tank.trucked == 0))
   }
 }
 
@@ -144,34 +150,49 @@ spec fn ends_as_it_began(tank: Tank) -> Bool {
   (tank.level - tank.opening).abs() <= tank.needed / 10_000 + 10
 }
 
+// No block's figures rest on water that was in its tanks from the start, and was never replaced.
+spec fn Simulation.has_own_water(self, all_tanks: [Tank]) -> Bool {
+  every tank in all_tanks {
+    if @period is :settled { ends_as_it_began(tank) } else { tank.opening == 0 }
+  }
+}
+
+// What was pumped or trucked was used, returned or added to a tank. That's to within a liter a day
+// for each block, and a trillionth of the whole.
+spec fn Simulation.is_balanced(self, outcome: Outcome) -> Bool {
+  piped = outcome.tanks.sum(it => it.used + it.returned + it.level - it.opening - it.trucked)
+  (outcome.pumped - piped).abs()
+    <= 1000 * @camp.blocks.size * @period.days() + outcome.pumped / 1_000_000_000_000
+}
+
 pub fn Simulation.run(self, timetable: Timetable) -> Outcome {
   proved require @camp.can_use(timetable)
   claim if succeeds {
-    are_books_for(@camp, @period.days(), result.tanks) and result.timetable == timetable
+    are_books_for(@camp, result.plan, @period.days(), result.tanks)
+      and result.timetable == timetable
   }
 
-  claim if succeeds { stay_dry(@camp, result.tanks) }
+  claim if succeeds { stay_dry(@camp, result.plan, result.tanks) }
 
-  // No block's figures rest on water that was in its tanks from the start, and was never replaced.
+  claim if succeeds { @has_own_water(result.tanks) and @is_balanced(result) }
+
+  // No more loads are sent than there are, and only to blocks with a road that the pipes leave
+  // short.
   claim if succeeds {
-    every tank in result.tanks {
-      if @period is :settled { ends_as_it_began(tank) } else { tank.opening == 0 }
+    result.plan.loads.sum() == result.plan.sent <= (@camp.tankers?.loads else 0)
+  }
+
+  claim if succeeds {
+    @run_without_tankers(timetable) returns without and every at, loads in result.plan.loads {
+      loads == 0
+        or (@camp.blocks[at].has_road and without.tanks[at].used < without.tanks[at].needed)
     }
   }
 
-  // Tanks only receive water in `run_step`, whose claims say when, and only under this timetable.
+  // Tanks only receive piped water in `run_step`, whose claims say when, and only under this
+  // timetable.
   claim never uses Tank.step except [Simulation.run_step]
   claim before Simulation.run_step(timetable: used) { used == timetable }
-
-  // What was pumped or trucked was used, returned or added to a tank. That's to within a liter a
-  // day for each block, and a trillionth of the whole.
-  claim if succeeds {
-    (
-      result.pumped - result.tanks.sum(
-        tank => tank.used + tank.level - tank.opening + tank.returned - tank.trucked
-      )
-    ).abs() <= 1000 * @camp.blocks.size * @period.days() + result.pumped / 1_000_000_000_000
-  }
 
   piped = @run_without_tankers(timetable)
   tankers = @camp.tankers else return piped
@@ -189,6 +210,8 @@ pub fn Simulation.run(self, timetable: Timetable) -> Outcome {
 }
 
 fn Simulation.run_without_tankers(self, timetable: Timetable) -> Outcome {
+  proved require @camp.can_use(timetable)
+
   @run_plan(timetable, Plan.empty(@camp.blocks.size), @steps, @empty_tanks())
 }
 
@@ -205,6 +228,16 @@ fn Simulation.run_plan(
   steps: [Step],
   take all_tanks: List<Tank>,
 ) -> Outcome {
+  proved require @camp.can_use(timetable) and are_a_day_in(@camp, steps)
+  proved require are_books_for(@camp, plan, 0, all_tanks) and stay_dry(@camp, plan, all_tanks)
+  proved require @period is :settled or every tank in all_tanks { tank.opening == 0 }
+  claim if succeeds { result.timetable == timetable and result.plan == plan }
+  claim if succeeds {
+    are_books_for(@camp, plan, @period.days(), result.tanks) and stay_dry(@camp, plan, result.tanks)
+  }
+
+  claim if succeeds { @has_own_water(result.tanks) and @is_balanced(result) }
+
   liters = match @period {
     :settled => @run_until_settled(timetable, plan, steps, edit all_tanks)
     :first_days(days) => @run_days(timetable, plan, steps, edit all_tanks, days)
@@ -213,7 +246,7 @@ fn Simulation.run_plan(
   pumped = tanks.milliliters(liters)
   @check_balance(steps, pumped, all_tanks.sum(tank => tank.received))
   prove every tank in all_tanks {
-    tank.received + tank.trucked - tank.returned == tank.used + tank.level - tank.opening
+    tank.received == tank.used + tank.returned + tank.level - tank.opening - tank.trucked
   }
 
   Outcome { timetable, plan, tanks: all_tanks, pumped }
@@ -222,7 +255,7 @@ fn Simulation.run_plan(
 // The outcome is what a run of its own timetable gives.
 pub spec fn Simulation.gives(self, outcome: Outcome) -> Bool {
   @camp.can_use(outcome.timetable)
-    and are_books_for(@camp, @period.days(), outcome.tanks)
+    and are_books_for(@camp, outcome.plan, @period.days(), outcome.tanks)
     and @run(outcome.timetable) returns again
     and again == outcome
 }
@@ -230,6 +263,7 @@ pub spec fn Simulation.gives(self, outcome: Outcome) -> Bool {
 // Each block's water is rounded to a milliliter in each step of pumping, and so is the total that
 // was pumped. That total is also a sum of floats, which loses the last digits of a vast one.
 fn Simulation.check_balance(self, steps: [Step], pumped: Milliliters, received: Milliliters) {
+  proved require steps.size <= minutes_per_day
   claim if succeeds {
     (pumped - received).abs()
       <= 1000 * @camp.blocks.size * @period.days() + pumped / 1_000_000_000_000
@@ -249,13 +283,14 @@ fn Simulation.run_until_settled(
   steps: [Step],
   edit all_tanks: [Tank],
 ) -> F64 {
-  proved require @camp.can_use(timetable) and are_books_for(@camp, 0, all_tanks)
-  claim if succeeds { are_books_for(@camp, 1, all_tanks) }
+  proved require @camp.can_use(timetable) and are_a_day_in(@camp, steps)
+  proved require are_books_for(@camp, plan, 0, all_tanks)
+  claim if succeeds { are_books_for(@camp, plan, 1, all_tanks) }
   claim if succeeds {
     every tank in all_tanks { ends_as_it_began(tank) }
   }
 
-  claim if stay_dry(@camp, old all_tanks) { stay_dry(@camp, all_tanks) }
+  claim if stay_dry(@camp, plan, old all_tanks) { stay_dry(@camp, plan, all_tanks) }
 
   for _ in 0..max_days_to_settle(all_tanks.size) {
     liters = @run_day(timetable, plan, steps, edit all_tanks)
@@ -287,17 +322,18 @@ fn Simulation.run_days(
   edit all_tanks: [Tank],
   days: Days,
 ) -> F64 {
-  proved require @camp.can_use(timetable) and are_books_for(@camp, 0, all_tanks)
-  claim if succeeds { are_books_for(@camp, days, all_tanks) }
+  proved require @camp.can_use(timetable) and are_a_day_in(@camp, steps)
+  proved require are_books_for(@camp, plan, 0, all_tanks)
+  claim if succeeds { are_books_for(@camp, plan, days, all_tanks) }
   claim if succeeds {
     every at, tank in old all_tanks { all_tanks[at].opening == tank.opening }
   }
 
-  claim if stay_dry(@camp, old all_tanks) { stay_dry(@camp, all_tanks) }
+  claim if stay_dry(@camp, plan, old all_tanks) { stay_dry(@camp, plan, all_tanks) }
 
   var liters = 0.0
   for day in 0..days {
-    invariant are_books_for(@camp, day, all_tanks)
+    invariant are_books_for(@camp, plan, day, all_tanks)
 
     liters += @run_day(timetable, plan, steps, edit all_tanks)
   }
@@ -305,10 +341,11 @@ fn Simulation.run_days(
   liters
 }
 
-spec fn is_asked_for(wanted: Int, before: Tank, after: Tank) -> Bool {
+spec fn is_asked_for(wanted: Int, trucked: Int, before: Tank, after: Tank) -> Bool {
   after.capacity == before.capacity
     and after.opening == before.opening
     and after.needed == before.needed + wanted
+    and after.trucked == before.trucked + trucked
 }
 
 // Returns the liters that left the source.
@@ -319,20 +356,28 @@ fn Simulation.run_day(
   steps: [Step],
   edit all_tanks: [Tank],
 ) -> F64 {
-  proved require @camp.can_use(timetable) and all_tanks.size == @camp.blocks.size
+  proved require @camp.can_use(timetable) and are_a_day_in(@camp, steps)
+  proved require all_tanks.size == @camp.blocks.size and plan.loads.size == @camp.blocks.size
   claim if succeeds {
     every at, tank in old all_tanks {
-      is_asked_for(@camp.blocks[at].daily_need, tank, all_tanks[at])
+      is_asked_for(@camp.blocks[at].daily_need, plan.volume(@camp, at), tank, all_tanks[at])
     }
   }
 
-  claim if stay_dry(@camp, old all_tanks) { stay_dry(@camp, all_tanks) }
+  claim if stay_dry(@camp, plan, old all_tanks) { stay_dry(@camp, plan, all_tanks) }
 
   var flows = @camp.network.at_rest(), pumped = 0.0
   for done, step in steps {
     invariant every at, tank in old all_tanks {
       now = if done == 0 { 0 } else { steps[done - 1].end }
-      is_asked_for(@camp.usage.wanted_before(@camp.blocks[at].daily_need, now), tank, all_tanks[at])
+      wanted = @camp.usage.wanted_before(@camp.blocks[at].daily_need, now)
+      has_unloaded = @camp.tankers is some(tankers) and tankers.at < now
+      is_asked_for(
+        wanted,
+        if has_unloaded { plan.volume(@camp, at) } else { 0 },
+        tank,
+        all_tanks[at],
+      )
     }
 
     if @camp.tankers is some(tankers) and step.start <= tankers.at < step.end {
@@ -375,10 +420,12 @@ fn Simulation.run_step(
     }
   }
 
-  claim if stay_dry(@camp, old all_tanks) { stay_dry(@camp, all_tanks) }
+  claim every at, tank in old all_tanks {
+    all_tanks[at].opening == tank.opening and all_tanks[at].trucked == tank.trucked
+  }
 
   claim if succeeds {
-    every at, tank in old all_tanks { is_asked_for(step.wanted[at], tank, all_tanks[at]) }
+    every at, tank in old all_tanks { is_asked_for(step.wanted[at], 0, tank, all_tanks[at]) }
   }
 
   // A step that's dry counts for its whole length.
