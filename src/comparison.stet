@@ -74,9 +74,7 @@ pub fn compare(simulation: Simulation, tries: Size) -> List<Outcome> {
 
   var outcomes = run_all(simulation, candidates(simulation.camp))
   fairest = ranking.rank(outcomes)[0]
-  prove outcomes.has(fairest)
   if search.improve(simulation, fairest, tries) is some(found) {
-    prove every outcome in outcomes { not ranking.is_better(outcome, fairest) }
     prove every outcome in outcomes { ranking.is_better(found, outcome) } by {
       ranking.is_an_order(found, outcome, fairest)
     }

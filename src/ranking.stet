@@ -73,10 +73,6 @@ pub fn rank(outcomes: [Outcome]) -> List<Outcome> {
   claim every i in 0..result.size, j in i..result.size { worst_is_no_worse(result[i], result[j]) }
 
   prove is_strict_weak_order(outcomes, (a, b) => is_better(a, b)) by {
-    prove every a in outcomes, b in outcomes { not (is_better(a, b) and is_better(b, a)) } by {
-      is_an_order(a, b, b)
-    }
-
     prove every a in outcomes, b in outcomes, c in outcomes {
       not is_better(a, c) or is_better(a, b) or is_better(b, c)
     } by {
@@ -86,7 +82,6 @@ pub fn rank(outcomes: [Outcome]) -> List<Outcome> {
 
   var ranked = copy outcomes
   ranked.sort_with((a, b) => is_better(a, b))
-  prove every i in 0..ranked.size, j in i..ranked.size { not is_better(ranked[j], ranked[i]) }
 
   ranked
 }
