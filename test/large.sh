@@ -40,3 +40,19 @@ awk '
   /^[0-9]+\. / && in_balance { balanced++; if ($NF ~ /,/ || $NF > 10 || $NF < -10) exit 1 }
   END { if (ranked < 2 || balanced != ranked) exit 1 }
 ' report
+
+# With all valves open, tankers bring water to every block that got none, and take it from no other.
+# They come partway through a step of pumping, with as many loads as a file may ask for.
+"$PROGRAM" large.camp --tries 0 > without
+{ cat large.camp; echo "tankers loads=10000 size=20 at=09:07"; } | "$PROGRAM" - --tries 0 > with
+grep -Eq '^1\. all open +[1-9][0-9.]*% .* 10,000 +[0-9,]+$' with
+grep -Eq '^1\. all open +[0-9,.]+ +200,000\.000 .* -?[0-9]\.[0-9]+$' with
+
+grep -Eq '^1\. all open' without
+awk '
+  $1 !~ /^D[0-9]+-/ { next }
+  { gsub(/[*,]/, "") }
+  FILENAME == "without" { before[$1] = $5 + 0; next }
+  { sent += $7; if ($5 + 0 < before[$1] || (before[$1] == 35 && $7 > 0)) harmed++ }
+  END { if (harmed || sent != 10000) exit 1 }
+' without with
