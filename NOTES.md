@@ -38,6 +38,8 @@
 - Loads go in before that minute's pumping and drawing, on the first day too, and a step is cut there,
   even if none are sent. The open question above has the one exception.
 - A plan counts its loads in full, and isn't made again if some of their water is returned.
+- The search's trials put loads in as a 30-minute step begins. What it offers is run again in full.
+- "Blocks short" has commas for thousands only if there's a `tankers` line.
 - `road` has to be `yes` or `no`, even if there's no `tankers` line.
 - Several zones may be open in one slot, and a slot may have none open.
 - A standard timetable isn't listed if it has the same hours as one of the operator's, or as an

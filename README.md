@@ -3,7 +3,7 @@
 Where water runs for only part of the day, low blocks fill their tanks before high ones get any.
 `fair-hours` steps a branching pipe network through the day, as float valves shut and households
 draw water. It ranks valve timetables by their worst-served blocks, and lists the liters per person
-and the dry hours of every block.
+and the dry hours of every block. If the camp has tankers, it plans their loads for each timetable.
 
 ## Running it
 
@@ -33,10 +33,10 @@ fairer one, which it calls `best found`. That may not be the best there is.
 | `--tries N` | Has the search try N timetables (1,000). With 0 there's no search. |
 | `--step N` | Solves the flows every N minutes (5). |
 
-A camp of 240 blocks takes about 15 seconds on four cores, and under one with `--tries 0`. The exit
-code is 1 for a mistake in the camp's file, 2 for a wrong option or a file that can't be read, 3 if
-the report couldn't be written, and 4 if the simulation didn't settle on an answer or its water
-didn't balance.
+A camp of 240 blocks takes about 15 seconds on four cores, and under one with `--tries 0`. With
+tankers it takes two to four times as long. The exit code is 1 for a mistake in the camp's file, 2
+for a wrong option or a file that can't be read, 3 if the report couldn't be written, and 4 if the
+simulation didn't settle on an answer or its water didn't balance.
 
 ## The camp's file
 
@@ -57,10 +57,31 @@ written from right to left, as in Arabic, may disturb the report's columns.
 | `pumping HOURS` | When water runs, which may be past midnight. Each stretch is a whole number of slots, of `slot` minutes (60). |
 | `source NAME` | `head` is the level of its water in meters. `max_flow`, if there's a limit, is the most that it gives, in liters a second. |
 | `junction NAME` | Its `elevation` in meters, and the pipe to it: `from` the source or an earlier junction or block, `length` in meters, inner `diameter` in millimeters, and the Hazen-Williams C as `smoothness` (140). Put one at each high point. |
-| `block NAME` | All that a junction has, and its `zone`, `households`, `people` and `need`, in liters per person a day. For each household's tank, `tank` is its liters, `height` its inlet's meters above the ground (0), and `inlet` the liters a minute that come in under 10 m of pressure (10). |
+| `block NAME` | All that a junction has, and its `zone`, `households`, `people` and `need`, in liters per person a day. For each household's tank, `tank` is its liters, `height` its inlet's meters above the ground (0), and `inlet` the liters a minute that come in under 10 m of pressure (10). `road` is `no` if tankers can't reach it (`yes`). |
 | `default` | Fields for the junctions and blocks below it. |
 | `timetable NAME` | Optional. `ZONE=HOURS` for every zone. |
 | `usage WEIGHTS` | Optional. 24 whole numbers with commas between, for how much is drawn in each hour from midnight. Without it, use peaks in the morning and the evening. |
+| `tankers` | Optional. At most `loads` loads a day (0 to 10,000), each of `size` liters (1 to 100,000), unloaded `at` a time from 00:00 to 23:59. |
+
+## Tankers
+
+    tankers loads=20 size=8000 at=15:00
+
+Each timetable has its own plan, the same every day. It begins with what each block uses without
+tankers, and gives out whole loads, one at a time:
+
+- A block can take another if it has a road, its use and its loads so far are below its need, and
+  those loads are less than its tanks hold.
+- Of those, the load goes to the one with the smallest share of its need, counting its loads in full.
+  A tie goes to the larger need, and then to the block that's earlier in the file.
+
+Tankers have their own pumps, so they need no pressure, open valve or pumping hours. What doesn't fit
+in a block's tanks is returned. If `at` falls inside a step of pumping, the loads may go in as that
+step begins, and NOTES.md says when. A time that's a multiple of `--step` is always kept exactly.
+
+All figures then come from the run with the loads. The report adds each block's daily loads, the
+water trucked and returned, and each timetable's loads sent and wanted. Loads wanted are those that
+would be sent if they never ran out. Where all blocks tie, the timetable that sends fewer comes first.
 
 ## How sure it is
 
@@ -72,21 +93,23 @@ tables. They're about runs that give a report. That a sound camp gets one is onl
 | What's proved | Where the proof stops |
 |-|-|
 | The slots are whole, and fill exactly the pumping hours. Every timetable that's run, yours or the program's, gives each of the camp's zones at least one of them. | Reading hours from the file, giving them to the zone that you named, and printing them. |
-| A block takes in nothing in a step unless the pump runs and its zone is open for all of that step. | That it does get water while they are, and how much. |
-| A block takes in nothing in a step unless the head at the end of its pipe is above its inlets. Heads never rise on the way from the source, and none is left beyond ground that's too high for it. So a block never gets a drop if its inlets, or ground on the way, are at or above the source's head. | How much head is lost to friction, and so whether a block that's below the source has enough left. That the pump keeps to its `max_flow`. Putting "source too low" on the right row. |
-| Each tank's books balance to the milliliter: what it began with and received is what was used and what's left. It never holds more than its block's tanks can, or less than nothing. | That the water which the tanks received is what was pumped, which is checked on every run. |
+| A block takes in no piped water in a step unless the pump runs and its zone is open for all of that step. | That it does get water while they are, and how much. |
+| A block takes in no piped water in a step unless the head at the end of its pipe is above its inlets. Heads never rise on the way from the source, and none is left beyond ground that's too high for it. So a block never gets a drop by pipe if its inlets, or ground on the way, are at or above the source's head. | How much head is lost to friction, and so whether a block that's below the source has enough left. That the pump keeps to its `max_flow`. Putting "source too low" on the right row. |
+| Each tank's books balance to the milliliter: what it began with and was brought, by pipe or tanker, is what was used, returned or left. Water is only returned from a full tank. It never holds more than its block's tanks can, or less than nothing. | That the piped water which the tanks received is what was pumped, which is checked on every run. |
 | Each block is asked for exactly its need each day, and never uses more. Households go short only when their tank is empty, and that time always counts as dry. | How the need is spread over the hours. |
 | With `--from-empty`, every tank begins empty. Without it, every tank ends the day with what it began with, to within 0.01% of its block's daily need plus 10 mL. | That this is the day which the camp comes to in the long run, and that later days have the same dry hours. Reading the option. |
+| No plan sends more loads than there are, or any to a block that has no road or that the pipes serve fully. Each block's tanks are brought exactly its planned loads each day. | Reading the `tankers` line and `road`. The time of day at which the loads go in. That tankers leave no block with less water. |
+| As a plan is made, a block only gets a load that it can take, and none is kept back while a block can take it. | Which block goes first when the loads run out, and then how many are wanted. That each run is given that very plan. |
 | The comparison has all of your timetables, and the hours of all three standard ones. Each has the result of its own run. If the search offers a timetable, it comes first. | Which hours the standard ones have. That the search is made, and how well it does. |
-| No timetable ranks above one whose worst-served block gets a larger share of its need, in whole tenths of a percent. | How ties are broken. |
-| No two blocks have exactly the same name. The block table has one row for each, whose figures come from that block's tank under the timetable that heads the column. The ranking has one row for each timetable, in order, with the figures of its own worst block. | That invisible characters can't make a second name. Turning a tank's counts into liters per person and hours, the `*` marks, the ranking's last two columns, the tables of valve hours and of the balance, and laying out the page. |
+| No timetable ranks above one whose worst-served block gets a larger share of its need, in whole tenths of a percent. Where all blocks tie, fewer loads sent comes first. | How other ties are broken. |
+| No two blocks have exactly the same name. The block table has one row for each, whose figures come from that block's tank and loads under the timetable that heads the column. The ranking has one row for each timetable, in order, with the figures of its own worst block, and its own plan's loads. | That invisible characters can't make a second name. Turning a tank's counts into liters per person and hours, the `*` marks, the ranking's columns for blocks short and the whole camp, the tables of valve hours and of the balance, and laying out the page. |
 
 ### Checked on every run
 
-- The water pumped matches what the tanks received. It may be off by half a milliliter for each block
-  and step of pumping, and by a trillionth of the total. If it's off by more, there's no report.
-  What's pumped is the sum of the flows that the solver sends to the blocks, so this catches water
-  that's lost or added at a tank, but not a wrong flow.
+- The water pumped matches what the tanks received by pipe. It may be off by half a milliliter for
+  each block and step of pumping, and by a trillionth of the total. If it's off by more, there's no
+  report. What's pumped is the sum of the flows that the solver sends to the blocks, so this catches
+  water that's lost or added at a tank, but not a wrong flow.
 - Flows are used only once each pipe and inlet agrees with its friction law.
 - A timetable of yours is refused unless it gives every zone whole slots while the pump runs, and a
   camp is refused if a name is used twice.
@@ -99,10 +122,13 @@ The rest of the table's right-hand column is only tested. These are the main tes
 - Pressures and flows are compared with sums done by hand, and with the laws of flow on random networks.
 - The long-run day is compared with a slow model that has none of the program's code, and runs every
   day until the days repeat. It has up to five blocks that share pipes, with rises and a limited
-  pump, and goes in steps of an hour. Volumes agree to 0.05% of a block's need.
+  pump, and goes in steps of an hour. It's run with loads too. Volumes agree to 0.05% of a block's
+  need.
+- Plans are compared with a model that looks at every block for every load.
+- Random camps are run with and without tankers, and no block may lose more than 0.02% of its need.
 - A second model goes a minute at a time, for the first day of blocks that have their own pipes.
 - Printed reports are read back. Each column's valve hours are run again, and have to give that
-  column's figures and water balance.
+  column's figures and water balance. Reports with tankers are compared with the owner's cases.
 - Camps with numbers at the ends of their ranges have to settle and balance, and so does one of 240
   blocks. A camp has to give the same answer at any height above the sea.
 
