@@ -1,13 +1,11 @@
 # Notes
 
 ## Open questions
-- **Which gives way when "exactly at `at`" and "never less water" clash?** If `at` falls inside a
-  step of pumping, cutting that step changes its flows, even with no loads. That alone can leave a
-  block with less than it has without tankers: up to 0.2 L a person in trials with steps of 5
-  minutes, and 10 L with steps of 60. We keep rule 8. Where the cut would cost any block more than
-  0.01% of its need plus 10 mL, that timetable's step stays whole, and its loads go in as the step
-  begins. It can't happen if `at` is a multiple of the step, or outside the pumping hours. The
-  alternative is always to cut, and to count the loss as the step's own error.
+- **Does a block with `road=no` get any of what's sent on?** The ticket says "the blocks of that
+  zone", and none of its cases has such a block. We pass it over, since `road=no` means that tankers
+  can't reach it, and the report would otherwise count water that nobody can deliver. So a zone may
+  return water while that block goes short. The alternative is to let it take its turn, as if
+  neighbors carried the water in.
 
 ## Rules that must always hold
 1. Every zone gets piped water in whole time slots, at least one a day, and only while the pump runs.
@@ -15,12 +13,13 @@
 3. No piped water reaches a tank without enough pressure to lift it there.
 4. A timetable never ranks above one whose worst-served block does better.
 5. No water appears or vanishes: what was pumped or trucked was used, is still in a tank or was
-   returned, within rounding.
+   returned, within rounding. Every trucked liter is counted once.
 6. No tank holds more than its size or less than nothing, and nobody uses more than they need.
 7. No plan sends more loads than there are, or any to a block that has no road or that the pipes
    serve fully.
 8. Tankers never leave a block with less water than the same timetable gives it without them, beyond
    rounding.
+9. Water is only sent on from a block whose tanks are full, and never leaves its zone.
 
 ## Other rules
 - The worst-served block is the one that gets the smallest share of its own daily need.
@@ -36,8 +35,15 @@
 - A plan begins with what each block uses in the report without the `tankers` line. With
   `--from-empty` that's its average day, unrounded. A block that's a milliliter short can get a load.
 - Loads go in before that minute's pumping and drawing, on the first day too, and a step is cut there,
-  even if none are sent. The open question above has the one exception.
-- A plan counts its loads in full, and isn't made again if some of their water is returned.
+  even if none are sent. But cutting a step of pumping changes its flows. Where that would cost any
+  block more than 0.01% of its need plus 10 mL, rule 8 wins: that timetable's step stays whole, and
+  its loads go in as the step begins.
+- A plan counts its loads in full, and isn't made again if some of their water is sent on or returned.
+- With `rest=zone`, every block first takes what fits of its own loads. The rest is added up for each
+  zone, and goes at once to that zone's blocks that have a road, in the order of their shares as the
+  plan ends. Each takes all that fits, and only what's still left is returned.
+- What's sent on isn't a load. So a block that the pipes serve fully takes its turn too, and may then
+  draw less from the pipes.
 - The search's trials put loads in as a 30-minute step begins. What it offers is run again in full.
 - "Blocks short" has commas for thousands only if there's a `tankers` line.
 - `road` has to be `yes` or `no`, even if there's no `tankers` line.
