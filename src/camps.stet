@@ -16,8 +16,12 @@ pub data Block {
   has_road: Bool,
 }
 
+// Where the part of a load goes that doesn't fit in its own block's tanks.
+pub type Rest = returned | sent_on
+
 // Each day they bring at most `loads` loads of `size`, and unload them all at the minute `at`.
-pub data Tankers { loads: Size, size: Milliliters, at: Minute } where size > 0
+pub data Tankers { loads: Size, size: Milliliters, at: Minute, rest: Rest = :returned }
+  where size > 0
 
 // Each block is fed by the network's outlet with the same number. The network's heights are
 // measured from the source's head, so that the solver spends none of a float's digits on the
@@ -202,13 +206,22 @@ fn read_road(line: Statement) -> Bool {
 
 fn read_tankers(line: Statement) -> Tankers {
   line.allow_no_subject()
-  line.allow_only(["loads", "size", "at"])
+  line.allow_only(["loads", "size", "at", "rest"])
   loads = line.whole_number("loads", 0, 10_000)
   liters = line.whole_number("size", 1, 100_000)
   time = line.field("at").value
   at = clock.parse_minute(time)
     else fail line.mistake("at must be a time from 00:00 to 23:59, not \"{time}\"")
-  Tankers { loads, size: liters * 1000, at }
+  Tankers { loads, size: liters * 1000, at, rest: read_rest(line) }
+}
+
+fn read_rest(line: Statement) -> Rest {
+  field = line.fields.get("rest") else return :returned
+  match field.value[..] {
+    "return" => :returned
+    "zone" => :sent_on
+    else => fail field.mistake("rest must be zone or return, not \"{field.value}\"")
+  }
 }
 
 fn read_pumping(line: Statement) -> Slots {

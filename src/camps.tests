@@ -127,7 +127,7 @@ test "a camp may have one line for tankers, anywhere" {
     == (8, "there can be only one \"tankers\" line")
 }
 
-test "tankers have their three fields, and nothing else" {
+test "tankers need three fields, and refuse unknown ones" {
   line = "tankers loads=2 size=9 at=15:00"
   (name, value) = each(("loads", "2"), ("size", "9"), ("at", "15:00"))
   expect complaint(line.replace("{name}={value}", "")) == "{name}= is missing"
@@ -143,6 +143,15 @@ test "the tankers' loads, size and time have to be in range" {
     == "size must be a whole number from 1 to 100000, not \"{size}\""
   expect complaint("tankers loads=2 size=9 at={at}")
     == "at must be a time from 00:00 to 23:59, not \"{at}\""
+}
+
+test "the rest of a load is returned unless the line says zone" {
+  line = "tankers loads=2 size=9 at=15:00"
+  expect parse("{small}\n{line} {each("", "rest=return")}").tankers?.rest == Rest.returned
+  expect parse("{small}\n{line} rest=zone").tankers?.rest == Rest.sent_on
+
+  wrong = each("camp", "Zone", "low", "returned")
+  expect complaint("{line} rest={wrong}") == "rest must be zone or return, not \"{wrong}\""
 }
 
 test "a block has a road unless its line or a default says no" {

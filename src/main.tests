@@ -338,3 +338,18 @@ test "a mistake in the tankers line is reported with its line" with scenarios {
     }
   })
 }
+
+test "so is an unknown place for the rest of a load" with scenarios {
+  lines = """
+    tankers loads=1 size=3000 at=15:00 rest=camp
+    block B elevation=60 people=50
+    block C elevation=60 people=100
+    """
+
+  with_tool(() => {
+    expect run_command("- --tries 0", input: "{small_pump}\n{lines}\n") == CommandResult {
+      exit_code: 1,
+      stderr: "fair-hours: line 5: rest must be zone or return, not \"camp\"\n",
+    }
+  })
+}
