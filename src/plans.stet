@@ -3,8 +3,9 @@ import ./camps { Block, Camp, Tankers }
 import ./tanks { Tank }
 
 // `loads` has each block's loads a day, and `sent` is their sum. `wanted` is how many would be sent
-// if they never ran out.
-pub data Plan { loads: List<Size>, sent: Size, wanted: Size }
+// if they never ran out. `receivers` are the blocks that the rest of a load may be sent on to, in
+// the order of their turns.
+pub data Plan { loads: List<Size>, sent: Size, wanted: Size, receivers: List<Size> = [] }
 
 // A block's place in the queue for a load, where the least goes first: its share of its need in
 // thousandths, its need negated, and its number.
@@ -62,7 +63,20 @@ pub fn Plan.new(tankers: Tankers, blocks: [Block], piped: [Tank], days: Int) -> 
     queue.push(place(at, piped[at], loads[at] * load), (a, b) => a < b)
   }
 
-  Plan { loads, sent: tankers.loads - left, wanted: wanted.sum() }
+  receivers = match tankers.rest {
+    :returned => List<Size>()
+    :sent_on => neediest_first(blocks, piped, loads, load)
+  }
+
+  Plan { loads, sent: tankers.loads - left, wanted: wanted.sum(), receivers }
+}
+
+// The blocks that tankers can reach, by their places once each has its `loads` of `load`.
+fn neediest_first(blocks: [Block], piped: [Tank], loads: [Size], load: Int) -> List<Size> {
+  List
+    .filled_by(blocks.size, at => Size(at))
+    .filter(at => blocks[at].has_road)
+    .sorted_by(at => place(at, piped[at], loads[at] * load))
 }
 
 // The fewest daily loads that meet a block's need, or else that are as much as its tanks hold.

@@ -1,10 +1,17 @@
 import random
+import ./camps { Rest }
 import ./tanks { Supply }
 
 // What a block needs in a day and what its tanks hold, and what it used in all of the days.
 data Given { need: Size, used: Size = 0, capacity: Size = 1_000_000, has_road: Bool = true }
 
-fn plan_for(given: [Given], loads: Size, size: Size, days: Size = 1) -> Plan {
+fn plan_for(
+  given: [Given],
+  loads: Size,
+  size: Size,
+  days: Size = 1,
+  rest: Rest = :returned,
+) -> Plan {
   blocks = given.map(it => Block {
     name: "",
     zone: 0,
@@ -20,7 +27,7 @@ fn plan_for(given: [Given], loads: Size, size: Size, days: Size = 1) -> Plan {
     tank
   })
 
-  Plan(Tankers { loads, size, at: 0 }, blocks, piped, days)
+  Plan(Tankers { loads, size, at: 0, rest }, blocks, piped, days)
 }
 
 test "each load goes to the block with the smallest share so far" {
@@ -57,6 +64,22 @@ test "billions of loads wanted are counted without giving them out" {
   expect (plan.sent, plan.wanted) == (10_000, 5_000_000_000)
 }
 
+test "the rest goes first to the smallest share, with loads in full, even above 100%" {
+  // The shares end at 140%, 120%, 100% and 90%.
+  given = [40, 20, 100, 90].map(used => Given { need: 100, used })
+  expect plan_for(given, 2, 100, rest: :sent_on).receivers == [3, 2, 1, 0]
+}
+
+test "a tie for the rest goes to the larger need, and then to the earlier block" {
+  given = [Given { need: 5000 }, Given { need: 9000, used: 8 }, Given { need: 9000 }]
+  expect plan_for(given, 0, 10, rest: :sent_on).receivers == [1, 2, 0]
+}
+
+test "the rest isn't sent on to a block without a road" {
+  given = [Given { need: 100, has_road: false }, Given { need: 100 }]
+  expect plan_for(given, 1, 500, rest: :sent_on).receivers == [1]
+}
+
 // The rule as the owner worded it, which looks at every block for every load.
 fn model_loads(given: [Given], available: Int, size: Int, days: Int) -> List<Size> {
   var loads: List<Size> = List.filled(given.size, 0)
@@ -80,6 +103,25 @@ fn model_loads(given: [Given], available: Int, size: Int, days: Int) -> List<Siz
   loads
 }
 
+// Picks the next block from all of those that haven't had a turn.
+fn model_receivers(given: [Given], loads: [Size], size: Int, days: Int) -> List<Size> {
+  var order = List<Size>()
+  loop {
+    var chosen: Size? = none, least = 0
+    for at, block in given {
+      if not block.has_road or order.has(at) { continue }
+      share = (block.used + days * loads[at] * size) * 1000 / (days * block.need)
+      if chosen is not some(other)
+          or share < least
+          or (share == least and block.need > given[other].need) {
+        (chosen, least) = (at, share)
+      }
+    }
+
+    order.push(chosen else return order)
+  }
+}
+
 test "a plan matches the model" (seed: u32) {
   var rng = random.new(seed)
   (days, size, available) = (rng.between(1, 3), 1 + rng.below(10.pow(rng.below(4))), rng.below(60))
@@ -89,9 +131,9 @@ test "a plan matches the model" (seed: u32) {
     Given { need, used, capacity: rng.below(2 * need), has_road: rng.chance(0.8) }
   })
 
-  expect plan_for(given, available, size, days) == Plan {
-    loads: model_loads(given, available, size, days),
-    sent: model_loads(given, available, size, days).sum(),
-    wanted: model_loads(given, 1_000_000, size, days).sum(),
-  }
+  loads = model_loads(given, available, size, days)
+  plan = Plan { loads, sent: loads.sum(), wanted: model_loads(given, 1_000_000, size, days).sum() }
+  expect plan_for(given, available, size, days) == plan
+  expect plan_for(given, available, size, days, :sent_on)
+    == Plan { ..plan, receivers: model_receivers(given, loads, size, days) }
 }
