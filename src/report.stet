@@ -199,7 +199,7 @@ fn balance_table(camp: Camp, period: Period, ranked: [Outcome]) -> Text {
   ]
   for at, outcome in ranked {
     trucked = outcome.tanks.sum(tank => tank.trucked)
-    returned = outcome.tanks.sum(tank => tank.returned)
+    returned = outcome.returned()
     used = outcome.tanks.sum(tank => tank.used)
     stored = outcome.tanks.sum(tank => tank.level - tank.opening)
     rounding = outcome.pumped + trucked - returned - used - stored

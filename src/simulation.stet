@@ -5,6 +5,7 @@ import ./network { Flows }
 import ./plans { Plan }
 import ./tanks { Milliliters, Supply, Tank }
 import ./timetables { Timetable }
+import ./unloading
 
 pub type Days = Int where 1 <= it <= 366
 pub type StepMinutes = Int where 1 <= it <= 60
@@ -14,6 +15,9 @@ pub type Period = settled | first_days(Days)
 
 // There's a tank for each block. `pumped` adds up the solver's flows, apart from the tanks' counts.
 pub data Outcome { timetable: Timetable, plan: Plan, tanks: List<Tank>, pumped: Milliliters }
+
+// The trucked water that finally went back, since no tank took it.
+pub fn Outcome.returned(self) -> Int { @tanks.sum(tank => tank.left_over - tank.from_neighbors) }
 
 // More water appeared or vanished in a run than rounding can explain. Only a bug can cause this.
 pub data Unbalanced {}
@@ -160,7 +164,7 @@ spec fn Simulation.has_own_water(self, all_tanks: [Tank]) -> Bool {
 // What was pumped or trucked was used, returned or added to a tank. That's to within a liter a day
 // for each block, and a trillionth of the whole.
 spec fn Simulation.is_balanced(self, outcome: Outcome) -> Bool {
-  piped = outcome.tanks.sum(it => it.used + it.returned + it.level - it.opening - it.trucked)
+  piped = outcome.tanks.sum(it => it.used + it.level - it.opening - it.trucked) + outcome.returned()
   (outcome.pumped - piped).abs()
     <= 1000 * @camp.blocks.size * @period.days() + outcome.pumped / 1_000_000_000_000
 }
@@ -246,7 +250,8 @@ fn Simulation.run_plan(
   pumped = tanks.milliliters(liters)
   @check_balance(steps, pumped, all_tanks.sum(tank => tank.received))
   prove every tank in all_tanks {
-    tank.received == tank.used + tank.returned + tank.level - tank.opening - tank.trucked
+    tank.received
+      == tank.used + tank.left_over + tank.level - tank.opening - tank.trucked - tank.from_neighbors
   }
 
   Outcome { timetable, plan, tanks: all_tanks, pumped }
@@ -381,7 +386,7 @@ fn Simulation.run_day(
     }
 
     if @camp.tankers is some(tankers) and step.start <= tankers.at < step.end {
-      for at, edit tank in all_tanks { tank.unload(plan.loads[at] * tankers.size) }
+      unloading.unload(@camp, plan, tankers.size, edit all_tanks)
     }
 
     pumped += @run_step(timetable, step, edit flows, edit all_tanks)

@@ -134,7 +134,7 @@ fn expect_same_day(outcome: Outcome, days: [model.Day]) {
     slack = tank.needed / 2000
     expect is_near(tank.used, tanks.milliliters(day.used), slack)
     expect is_near(tank.received, tanks.milliliters(day.received), slack)
-    expect is_near(tank.returned, tanks.milliliters(day.returned), slack)
+    expect is_near(tank.left_over, tanks.milliliters(day.returned), slack)
     expect is_near(tank.level, tanks.milliliters(day.level), slack)
     expect day.fewest_dry_hours * 60 <= tank.dry_minutes <= day.most_dry_hours * 60
   }
@@ -419,7 +419,7 @@ test "a load goes in before that minute's pumping, and shuts the float valve soo
   text = "{one_household("06:00-07:00", 500)}\ntankers loads=1 size=400 at=06:20"
   outcome = run_camp(text, one_day, step: 60)
   tank = outcome.tanks[0]
-  expect (outcome.pumped, tank.trucked, tank.returned, tank.used)
+  expect (outcome.pumped, tank.trucked, tank.left_over, tank.used)
     == (240_000, 400_000, 80_000, 560_000)
 }
 
@@ -433,7 +433,7 @@ test "the plan is made for the period that's reported on" {
 test "a tank that a load would take decades to fill is full on the settled day" {
   text = "{one_household("06:00-07:00", 100_000)}\ntankers loads=1 size=841 at=12:00"
   tank = run_camp(text, :settled).tanks[0]
-  expect (tank.level, tank.returned, tank.dry_minutes) == (99_280_000, 1000, 0)
+  expect (tank.level, tank.left_over, tank.dry_minutes) == (99_280_000, 1000, 0)
 }
 
 // This has its own idea of rounding: a fifth of the finest share that the report shows.

@@ -4,7 +4,8 @@
 pub type Milliliters = Int where it >= 0
 
 // The counts begin when the tank held `opening`, and `peak` is the most that it has held since.
-// `received` came by pipe. `trucked` counts loads in full, and `returned` is what didn't fit.
+// `received` came by pipe. `trucked` counts its own loads in full, and `left_over` is what didn't
+// fit of those. `from_neighbors` is what it took of other blocks' loads.
 pub type Tank {
   pub readonly capacity: Milliliters,
   pub readonly level: Milliliters = 0,
@@ -12,15 +13,16 @@ pub type Tank {
   peak: Milliliters = 0,
   pub readonly received: Milliliters = 0,
   pub readonly trucked: Milliliters = 0,
-  pub readonly returned: Milliliters = 0,
+  pub readonly left_over: Milliliters = 0,
+  pub readonly from_neighbors: Milliliters = 0,
   pub readonly needed: Milliliters = 0,
   pub readonly used: Milliliters = 0,
   pub readonly dry_minutes: Size = 0,
 }
   // No water appears or vanishes.
-  claim @opening + @received + @trucked == @used + @level + @returned
+  claim @opening + @received + @trucked + @from_neighbors == @used + @level + @left_over
   claim @level <= @peak <= @capacity
-  claim @used <= @needed and @returned <= @trucked
+  claim @used <= @needed and @left_over <= @trucked
 
 // What the network brings to a tank in one step, and its pressure at the tank's inlet, in meters.
 pub data Supply { volume: Milliliters, pressure: F64 }
@@ -38,7 +40,8 @@ pub fn Tank.room(self, wanted: Milliliters) -> Milliliters { @capacity - @level 
 
 pub fn Tank.step(edit self, supply: Supply, wanted: Milliliters, minutes: Size) {
   claim @opening == old @opening and @capacity == old @capacity
-  claim @trucked == old @trucked and @returned == old @returned
+  claim @trucked == old @trucked and @left_over == old @left_over
+  claim @from_neighbors == old @from_neighbors
 
   // No water gets in without pressure. With it, all that's brought gets in until the tank is full.
   claim if not (supply.pressure > 0.0) { @received == old @received }
@@ -69,20 +72,34 @@ pub fn Tank.step(edit self, supply: Supply, wanted: Milliliters, minutes: Size) 
   @peak = max(@peak, @level)
 }
 
-// Tankers have their own pumps, so this needs no pressure.
-pub fn Tank.unload(edit self, volume: Milliliters) {
+// Tankers have their own pumps, so this needs no pressure. Returns what didn't fit.
+pub fn Tank.unload(edit self, volume: Milliliters) -> Milliliters {
   claim self
-    == Tank { ..old self, level: @level, peak: @peak, trucked: @trucked, returned: @returned }
+    == Tank { ..old self, level: @level, peak: @peak, trucked: @trucked, left_over: @left_over }
 
-  // Water is only returned if the tank is full.
+  // Water is only left over if the tank is full.
   claim @trucked == old @trucked + volume and @level >= old @level
-  claim @returned == old @returned or @level == @capacity
+  claim @left_over == old @left_over + result and (result == 0 or @level == @capacity)
 
   taken = min(volume, @capacity - @level)
   @trucked += volume
-  @returned += volume - taken
+  @left_over += volume - taken
   @level += taken
   @peak = max(@peak, @level)
+  volume - taken
+}
+
+// Takes all that fits of what other blocks have left over, and returns what's still left.
+pub fn Tank.top_up(edit self, offered: Milliliters) -> Milliliters {
+  claim self == Tank { ..old self, level: @level, peak: @peak, from_neighbors: @from_neighbors }
+  claim @from_neighbors + result == old @from_neighbors + offered and @level >= old @level
+  claim result == 0 or @level == @capacity
+
+  taken = min(offered, @capacity - @level)
+  @from_neighbors += taken
+  @level += taken
+  @peak = max(@peak, @level)
+  offered - taken
 }
 
 // The tank as a later day finds it, with new counts. One that met every need and still gained
@@ -90,8 +107,10 @@ pub fn Tank.unload(edit self, volume: Milliliters) {
 pub fn Tank.days_later(self) -> Tank {
   claim result.capacity == @capacity and result.level >= @level
   claim result.opening == result.level and result.received == 0 and result.needed == 0
-  claim result.trucked == 0
-  claim if @used < @needed or @received + @trucked - @returned <= @needed { result.level == @level }
+  claim result.trucked == 0 and result.left_over == 0 and result.from_neighbors == 0
+  claim if @used < @needed or @received + @trucked + @from_neighbors - @left_over <= @needed {
+    result.level == @level
+  }
 
   is_gaining = @used == @needed and @level > @opening
   level = if is_gaining { @level + (@capacity - @peak) } else { @level }

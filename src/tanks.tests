@@ -48,19 +48,34 @@ test "a tank that's gaining skips ahead to the day when it fills" {
   expect (tank.level, tank.days_later().level) == (10, 70)
 }
 
-test "what doesn't fit of a load is returned, and the float valve then shuts" {
+test "what doesn't fit of a load is left over, and the float valve then shuts" {
   var tank = Tank(100)
-  tank.unload(70)
-  expect (tank.level, tank.trucked, tank.returned) == (70, 70, 0)
+  expect tank.unload(70) == 0
+  expect (tank.level, tank.trucked, tank.left_over) == (70, 70, 0)
 
-  tank.unload(70)
+  expect tank.unload(70) == 40
   tank.step(pressed(80), 10, 5)
-  expect (tank.level, tank.trucked, tank.returned, tank.received) == (100, 140, 40, 10)
+  expect (tank.level, tank.trucked, tank.left_over, tank.received) == (100, 140, 40, 10)
 }
 
 test "a tank that gains by its loads skips ahead to the day when one fills it" {
   var tank = Tank(100)
-  tank.unload(40)
+  _ = tank.unload(40)
+  tank.step(no_supply, 30, 5)
+  expect (tank.level, tank.days_later().level) == (10, 70)
+}
+
+test "a tank takes all that fits of its neighbors' water, and passes on the rest" {
+  var tank = Tank(100)
+  _ = tank.unload(30)
+  expect tank.top_up(50) == 0
+  expect tank.top_up(50) == 30
+  expect (tank.level, tank.trucked, tank.left_over, tank.from_neighbors) == (100, 30, 0, 70)
+}
+
+test "a tank that gains by its neighbors' water skips ahead too" {
+  var tank = Tank(100)
+  _ = tank.top_up(40)
   tank.step(no_supply, 30, 5)
   expect (tank.level, tank.days_later().level) == (10, 70)
 }
