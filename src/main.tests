@@ -353,3 +353,228 @@ test "so is an unknown place for the rest of a load" with scenarios {
     }
   })
 }
+
+test "the rest of a load goes on to a neighbor" with scenarios {
+  lines = """
+    tankers loads=1 size=3000 at=15:00 rest=zone
+    block B elevation=60 people=50
+    block C elevation=60 people=100
+    """
+
+  expect_report("--tries 0", lines, """
+    150 people in 2 blocks and 1 zone.
+    The pump runs 06:00-08:00, in slots of 60 minutes.
+    Tankers bring up to 1 load of 3,000 L at 15:00.
+    What does not fit is sent on within the zone.
+    Figures are for a day in the long run, once the tanks have settled.
+
+    Timetables, fairest first
+                 Worst block  Worst block  Worst block  Blocks  Whole camp  Loads   Loads
+    Timetable       need met     L/person    dry hours   short    L/person   sent  wanted
+    1. all open        50.0%         12.0         12.0       1        20.0      1       2
+
+    Valve hours
+    Zone  1. all open
+    z     06:00-08:00
+
+    Liters per person and dry hours (* marks the worst served, if it goes short)
+                         Need           1. all open
+    Block  Zone  People   L/p     L/p  dry h  loads
+    B      z         50  24.0    12.0*  12.0      0  source too low
+    C      z        100  24.0    24.0    0.0      1  source too low
+
+    Water balance, in liters over 1 day
+    Timetable    Pumped    Trucked  Returned       Used  Added to tanks  Rounding
+    1. all open   0.000  3,000.000     0.000  3,000.000           0.000     0.000
+    """)
+}
+
+test "with rest=return it goes back" with scenarios {
+  lines = """
+    tankers loads=1 size=3000 at=15:00 rest=return
+    block B elevation=60 people=50
+    block C elevation=60 people=100
+    """
+
+  expect_report("--tries 0", lines, """
+    150 people in 2 blocks and 1 zone.
+    The pump runs 06:00-08:00, in slots of 60 minutes.
+    Tankers bring up to 1 load of 3,000 L at 15:00.
+    Figures are for a day in the long run, once the tanks have settled.
+
+    Timetables, fairest first
+                 Worst block  Worst block  Worst block  Blocks  Whole camp  Loads   Loads
+    Timetable       need met     L/person    dry hours   short    L/person   sent  wanted
+    1. all open         0.0%          0.0         24.0       1        16.0      1       2
+
+    Valve hours
+    Zone  1. all open
+    z     06:00-08:00
+
+    Liters per person and dry hours (* marks the worst served, if it goes short)
+                         Need           1. all open
+    Block  Zone  People   L/p     L/p  dry h  loads
+    B      z         50  24.0     0.0*  24.0      0  source too low
+    C      z        100  24.0    24.0    0.0      1  source too low
+
+    Water balance, in liters over 1 day
+    Timetable    Pumped    Trucked  Returned       Used  Added to tanks  Rounding
+    1. all open   0.000  3,000.000   600.000  2,400.000           0.000     0.000
+    """)
+}
+
+test "the rest goes to the smallest share, then the larger need, then the earlier block"
+    with scenarios {
+  lines = """
+    tankers loads=1 size=3000 at=12:00 rest=zone
+    block A elevation=0 people=300
+    block B elevation=60 people=50 tank=60
+    block C elevation=60 people=50 tank=60
+    block D elevation=60 people=100 tank=90
+    block E elevation=60 people=200 tank=180
+    """
+
+  expect_report("--tries 0 --from-empty 1", lines, """
+    700 people in 5 blocks and 1 zone.
+    The pump runs 06:00-08:00, in slots of 60 minutes.
+    Tankers bring up to 1 load of 3,000 L at 12:00.
+    What does not fit is sent on within the zone.
+    Figures are for an average day in the first 1 day from empty tanks.
+
+    Timetables, fairest first
+                 Worst block  Worst block  Worst block  Blocks  Whole camp  Loads   Loads
+    Timetable       need met     L/person    dry hours   short    L/person   sent  wanted
+    1. all open         0.0%          0.0         24.0       5         9.4      1       6
+
+    Valve hours
+    Zone  1. all open
+    z     06:00-08:00
+
+    Liters per person and dry hours (* marks the worst served, if it goes short)
+                         Need           1. all open
+    Block  Zone  People   L/p     L/p  dry h  loads
+    A      z        300  24.0    12.0   12.0      0
+    B      z         50  24.0     6.0   18.0      0  source too low
+    C      z         50  24.0     0.0*  24.0      0  source too low
+    D      z        100  24.0     9.0   15.0      0  source too low
+    E      z        200  24.0     9.0   15.0      1  source too low
+
+    Water balance, in liters over 1 day
+    Timetable       Pumped    Trucked  Returned       Used  Added to tanks  Rounding
+    1. all open  3,600.000  3,000.000     0.000  6,600.000           0.000     0.000
+    """)
+}
+
+test "the rest stays in its zone, and what's still left is returned" with scenarios {
+  lines = """
+    tankers loads=1 size=5000 at=12:00 rest=zone
+    block A elevation=0 people=50 zone=y
+    block B elevation=60 people=50 zone=y
+    block C elevation=60 people=50
+    block D elevation=60 people=100
+    """
+
+  expect_report("--tries 0 --step 60", lines, """
+    250 people in 4 blocks and 2 zones.
+    The pump runs 06:00-08:00, in slots of 60 minutes.
+    Tankers bring up to 1 load of 5,000 L at 12:00.
+    What does not fit is sent on within the zone.
+    Figures are for a day in the long run, once the tanks have settled.
+
+    Timetables, fairest first
+                    Worst block  Worst block  Worst block  Blocks  Whole camp  Loads   Loads
+    Timetable          need met     L/person    dry hours   short    L/person   sent  wanted
+    1. all open            0.0%          0.0         24.0       1        19.2      1       3
+    2. equal turns         0.0%          0.0         24.0       1        19.2      1       3
+
+    Valve hours
+    Zone  1. all open  2. equal turns
+    y     06:00-08:00  06:00-07:00
+    z     06:00-08:00  07:00-08:00
+
+    Liters per person and dry hours (* marks the worst served, if it goes short)
+                         Need           1. all open        2. equal turns
+    Block  Zone  People   L/p     L/p  dry h  loads     L/p  dry h  loads
+    A      y         50  24.0    24.0    0.0      0    24.0    0.0      0
+    B      y         50  24.0     0.0*  24.0      0     0.0*  24.0      0  source too low
+    C      z         50  24.0    24.0    0.0      0    24.0    0.0      0  source too low
+    D      z        100  24.0    24.0    0.0      1    24.0    0.0      1  source too low
+
+    Water balance, in liters over 1 day
+    Timetable          Pumped    Trucked   Returned       Used  Added to tanks  Rounding
+    1. all open     1,200.000  5,000.000  1,400.000  4,800.000           0.000     0.000
+    2. equal turns  1,200.000  5,000.000  1,400.000  4,800.000           0.000     0.000
+    """)
+}
+
+test "the rest goes by the shares with the loads, and also to a block on the pipes" with scenarios {
+  lines = """
+    tankers loads=2 size=1500 at=15:00 rest=zone
+    block A elevation=0 people=200
+    block B elevation=60 people=50
+    block C elevation=60 people=50 tank=100
+    """
+
+  expect_report("--tries 0", lines, """
+    300 people in 3 blocks and 1 zone.
+    The pump runs 06:00-08:00, in slots of 60 minutes.
+    Tankers bring up to 2 loads of 1,500 L at 15:00.
+    What does not fit is sent on within the zone.
+    Figures are for a day in the long run, once the tanks have settled.
+
+    Timetables, fairest first
+                 Worst block  Worst block  Worst block  Blocks  Whole camp  Loads   Loads
+    Timetable       need met     L/person    dry hours   short    L/person   sent  wanted
+    1. all open        83.3%         20.0          4.0       2        22.0      2       3
+
+    Valve hours
+    Zone  1. all open
+    z     06:00-08:00
+
+    Liters per person and dry hours (* marks the worst served, if it goes short)
+                         Need           1. all open
+    Block  Zone  People   L/p     L/p  dry h  loads
+    A      z        200  24.0    22.0    2.0      0
+    B      z         50  24.0    24.0    0.0      1  source too low
+    C      z         50  24.0    20.0*   4.0      1  source too low
+
+    Water balance, in liters over 1 day
+    Timetable       Pumped    Trucked  Returned       Used  Added to tanks  Rounding
+    1. all open  3,600.000  3,000.000     0.000  6,600.000           0.000     0.000
+    """)
+}
+
+test "the rest is sent on from the first day, and fills tanks over the days" with scenarios {
+  lines = """
+    tankers loads=2 size=2000 at=00:00 rest=zone
+    block B elevation=60 people=50 tank=120
+    block C elevation=60 people=100 tank=300
+    """
+
+  expect_report("--tries 0 --from-empty 2", lines, """
+    150 people in 2 blocks and 1 zone.
+    The pump runs 06:00-08:00, in slots of 60 minutes.
+    Tankers bring up to 2 loads of 2,000 L at 00:00.
+    What does not fit is sent on within the zone.
+    Figures are for an average day in the first 2 days from empty tanks.
+
+    Timetables, fairest first
+                 Worst block  Worst block  Worst block  Blocks  Whole camp  Loads   Loads
+    Timetable       need met     L/person    dry hours   short    L/person   sent  wanted
+    1. all open       100.0%         24.0          0.0       0        24.0      2       3
+
+    Valve hours
+    Zone  1. all open
+    z     06:00-08:00
+
+    Liters per person and dry hours (* marks the worst served, if it goes short)
+                         Need           1. all open
+    Block  Zone  People   L/p     L/p  dry h  loads
+    B      z         50  24.0    24.0    0.0      1  source too low
+    C      z        100  24.0    24.0    0.0      1  source too low
+
+    Water balance, in liters over 2 days
+    Timetable    Pumped    Trucked  Returned       Used  Added to tanks  Rounding
+    1. all open   0.000  8,000.000   200.000  7,200.000         600.000     0.000
+    """)
+}

@@ -30,16 +30,21 @@ fn summary(camp: Camp, period: Period) -> Text {
   """
     {people.with_noun("person", "people")} in {camp.blocks.size.with_noun("block", "blocks")} and {camp.zones.size.with_noun("zone", "zones")}.
     The pump runs {pumping}, in slots of {camp.slots.minutes.with_noun("minute", "minutes")}.
-    {tankers_line(camp)}Figures are for {period_text(period)}.
+    {tankers_lines(camp)}Figures are for {period_text(period)}.
 
     """
 }
 
-fn tankers_line(camp: Camp) -> Text {
+fn tankers_lines(camp: Camp) -> Text {
   tankers = camp.tankers else return ""
   loads = tankers.loads.with_noun("load", "loads")
   liters = (tankers.size / 1000).with_commas()
-  "Tankers bring up to {loads} of {liters} L at {clock.time_text(tankers.at)}.\n"
+  rest = match tankers.rest {
+    :returned => ""
+    :sent_on => "What does not fit is sent on within the zone.\n"
+  }
+
+  "Tankers bring up to {loads} of {liters} L at {clock.time_text(tankers.at)}.\n{rest}"
 }
 
 // Cells that the report only has if the camp has tankers.
