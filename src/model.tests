@@ -13,19 +13,22 @@ data Place {
   households: Int,
   people: Int,
   tank: Int,
+  zone: Size,
   hours: List<Int>,
 }
 
 pub type Model { places: List<Place>, max_flow: Int, weights: List<Int> }
 
-// The liters that tankers bring to each block, at the start of an hour.
-pub data Delivery { hour: Int, liters: List<Int> }
+// The liters that tankers bring to each block, at the start of an hour. What doesn't fit is offered
+// to the blocks in `order`.
+pub data Delivery { hour: Int, liters: List<Int>, order: List<Size> = [] }
 
 // An hour that's within a few drops of dry counts in `most_dry_hours` alone.
 pub data Day {
   level: F64 = 0.0,
   received: F64 = 0.0,
-  returned: F64 = 0.0,
+  left_over: F64 = 0.0,
+  from_neighbors: F64 = 0.0,
   used: F64 = 0.0,
   fewest_dry_hours: Int = 0,
   most_dry_hours: Int = 0,
@@ -38,7 +41,8 @@ const source_head = 30.0
 const need = 35.0
 const pumping_hours = [23, 0, 1, 9]
 
-// Up to five blocks on one main, three pipes deep, some of them behind a rise.
+// Up to five blocks on one main, three pipes deep, some of them behind a rise. Each has its own
+// zone.
 pub fn Model.drawn(edit rng: Rng) -> Model {
   var places = List<Place>()
   for at in 0..rng.between(2, 5) {
@@ -54,6 +58,7 @@ pub fn Model.drawn(edit rng: Rng) -> Model {
       households,
       people: households * rng.between(2, 7),
       tank: rng.between(20, 1000),
+      zone: at,
       hours,
     })
   }
@@ -65,7 +70,16 @@ pub fn Model.drawn(edit rng: Rng) -> Model {
   }
 }
 
-// The same camp as the operator would write it, with a zone for each block.
+// Deals the blocks out to the first `count` zones.
+pub fn Model.in_zones(self, count: Size) -> Model {
+  places = @places.map(place => {
+    Place { ..place, zone: place.zone % count, hours: @places[place.zone % count].hours }
+  })
+
+  Model { ..self, places }
+}
+
+// The same camp as the operator would write it.
 pub fn Model.file(self) -> Text {
   var timetable = "timetable t"
   var text = """
@@ -78,9 +92,10 @@ pub fn Model.file(self) -> Text {
 
   for at, place in @places {
     from = if place.parent is some(parent) { "b{parent}" } else { "tower" }
-    text += "block b{at} zone=z{at} from={from} length={place.length} diameter={place.diameter}"
+    text += "block b{at} zone=z{place.zone} from={from} length={place.length} diameter={place.diameter}"
     text += " elevation={place.ground} height={place.height} households={place.households}"
     text += " people={place.people} tank={place.tank}\n"
+    if place.zone != at { continue }
     timetable += " z{at}={place.hours.map(hour => "{hour}:00-{hour + 1}:00").join(",")}"
   }
 
@@ -155,17 +170,29 @@ fn Solved.holds_for(self, limits: [F64]) -> Bool {
   }
 }
 
+fn Model.deliver(self, delivery: Delivery, edit days: [Day]) {
+  full = @places.map(place => F64(place.households * place.tank))
+  for at, liters in delivery.liters {
+    days[at].left_over = max(days[at].level + F64(liters) - full[at], 0.0)
+    days[at].level = min(days[at].level + F64(liters), full[at])
+  }
+
+  for at in delivery.order {
+    var on_trucks = 0.0
+    for other, day in days {
+      if @places[other].zone == @places[at].zone { on_trucks += day.left_over - day.from_neighbors }
+    }
+
+    days[at].from_neighbors = max(min(on_trucks, full[at] - days[at].level), 0.0)
+    days[at].level += days[at].from_neighbors
+  }
+}
+
 // `solved` keeps the flows of each hour, since they stay the same for as long as tanks are filling.
 fn Model.next_day(self, before: [Day], delivery: Delivery, edit solved: [Solved]) -> List<Day> {
   var days = before.map(day => Day { level: day.level })
   for hour, weight in @weights {
-    if hour == delivery.hour {
-      for at, liters in delivery.liters {
-        full = F64(@places[at].households * @places[at].tank)
-        days[at].returned = max(days[at].level + F64(liters) - full, 0.0)
-        days[at].level = min(days[at].level + F64(liters), full)
-      }
-    }
+    if hour == delivery.hour { @deliver(delivery, edit days) }
 
     wanted = @places.map(place => F64(place.people) * need * F64(weight) / F64(@weights.sum()))
     limits = List.filled_by(days.size, at => {

@@ -134,7 +134,8 @@ fn expect_same_day(outcome: Outcome, days: [model.Day]) {
     slack = tank.needed / 2000
     expect is_near(tank.used, tanks.milliliters(day.used), slack)
     expect is_near(tank.received, tanks.milliliters(day.received), slack)
-    expect is_near(tank.left_over, tanks.milliliters(day.returned), slack)
+    expect is_near(tank.left_over, tanks.milliliters(day.left_over), slack)
+    expect is_near(tank.from_neighbors, tanks.milliliters(day.from_neighbors), slack)
     expect is_near(tank.level, tanks.milliliters(day.level), slack)
     expect day.fewest_dry_hours * 60 <= tank.dry_minutes <= day.most_dry_hours * 60
   }
@@ -156,6 +157,20 @@ test "blocks that share pipes and get loads match the model too" (seed: u32) {
   outcome = run_camp(text, :settled, step: 60)
   liters = outcome.plan.loads.map(loads => loads * size)
   expect_same_day(outcome, drawn.long_run_day(Delivery { hour, liters }))
+}
+
+test "so do blocks that send the rest on to their neighbors" (seed: u32) {
+  var rng = random.new(seed)
+  drawn = Model.drawn(edit rng).in_zones(rng.between(1, 2))
+  (size, hour) = (rng.between(200, 20_000), [0, 1, 9, 15, 23][rng.below(5)])
+  text = "{drawn.file()}\ntankers loads={rng.between(1, 4)} size={size} at={hour}:00 rest=zone"
+  outcome = run_camp(text, :settled, step: 60)
+  liters = outcome.plan.loads.map(loads => loads * size)
+  expect_same_day(outcome, drawn.long_run_day(Delivery {
+    hour,
+    liters,
+    order: outcome.plan.receivers,
+  }))
 }
 
 // Returns the file of a camp, and the highest ground on the way to each of its blocks.
@@ -298,7 +313,7 @@ test "volumes balance at the ends of every range" (seed: u32, period: Period) {
 test "so they do with tankers, and no block is worse off" (seed: u32, period: Period) {
   var rng = random.new(seed)
   text = extreme_camp(edit rng)
-  var line = "\ntankers"
+  var line = "\ntankers rest={each("return", "zone")}"
   line += extreme(edit rng, "loads", ["0", "1", "10000"])
   line += extreme(edit rng, "size", ["1", "8000", "100000"])
   line += extreme(edit rng, "at", ["00:00", "06:01", "07:00", "23:59"])
@@ -326,6 +341,11 @@ test "the settled day is the one that comes if no days are skipped" (seed: u32) 
 
 test "so it is with loads" (seed: u32) {
   expect_same_without_skipping(seed, "tankers loads=9 size=2000 at={each("00:00", "12:00")}")
+}
+
+test "and when the rest is sent on" (seed: u32) {
+  line = "tankers loads=3 size=20000 at={each("00:00", "12:00")} rest=zone"
+  expect_same_without_skipping(seed, line)
 }
 
 test "a tank that ran dry before it gained isn't skipped ahead" {
@@ -468,7 +488,7 @@ test "in any network, tankers follow their plan and leave no block worse off" (
   text = random_camp(seed).0.replace("zone=z0", each("zone=z0", "zone=z0 road=no"))
   (loads, size) = (rng.below(12), [1, 500, 8000][rng.below(3)])
   time = clock.time_text((22 * 60 + rng.below(8 * 60)) % 1440)
-  trucked_text = "{text}\ntankers loads={loads} size={size} at={time}"
+  trucked_text = "{text}\ntankers loads={loads} size={size} at={time} rest={each("return", "zone")}"
   camp = camps.parse(trucked_text)
   tankers = camp.tankers else panic("the line was just added")
   for period in [Period.settled, Period.first_days(2)] {
@@ -481,11 +501,48 @@ test "in any network, tankers follow their plan and leave no block worse off" (
 }
 
 test "a rough run gives the same water, if the tankers come between two steps" (seed: u32) {
-  camp = camps.parse("{random_camp(seed).0}\ntankers loads=9 size=2000 at=23:00")
+  loads = each("loads=9 size=2000", "loads=3 size=20000 rest=zone")
+  camp = camps.parse("{random_camp(seed).0}\ntankers {loads} at=23:00")
   for period in [Period.settled, Period.first_days(2)] {
     rough = Simulation.rough(camp, period, 60).run(camp.timetables[0])
     for at, tank in Simulation(camp, period, 60).run(camp.timetables[0]).tanks {
       expect is_near(rough.tanks[at].used, tank.used, tank.needed / 2000)
     }
   }
+}
+
+test "in any network, each zone's trucked water is counted once, and stays off bad roads" (
+  seed: u32,
+  step: StepMinutes,
+) {
+  var rng = random.new(seed)
+  time = clock.time_text((22 * 60 + rng.below(8 * 60)) % 1440)
+  line = "tankers loads={rng.between(1, 6)} size={rng.between(500, 50_000)} at={time} rest=zone"
+  text = "{random_camp(seed).0.replace("block n2 ", "block n2 road=no ")}\n{line}"
+  blocks = camps.parse(text).blocks
+  for period in [Period.settled, Period.first_days(3)] {
+    outcome = run_camp(text, period, step)
+    var unaccounted = [0, 0]
+    for at, tank in outcome.tanks {
+      kept = tank.used + tank.level - tank.opening - tank.received
+      unaccounted[blocks[at].zone] += tank.trucked - kept
+      expect blocks[at].has_road or kept == 0
+    }
+
+    expect unaccounted.all(volume => volume >= 0) and unaccounted.sum() == outcome.returned()
+  }
+}
+
+test "a block that the pipes serve fully takes its turn, and then draws less from them" {
+  // A has drawn 120 L from its full tank when the load comes, and B has room for 100 L of that
+  // load.
+  text = """
+    {one_household("00:00-10:00", 1000)}
+    block B from=A length=1 diameter=50 elevation=20 zone=z households=1 people=1 need=500 tank=100
+    tankers loads=1 size=500 at=12:00 rest=zone
+    """
+
+  outcome = run_camp(text, :settled)
+  expect outcome.tanks.map(tank => tank.from_neighbors) == [120_000, 0]
+  expect (outcome.pumped, outcome.returned()) == (1_320_000, 280_000)
 }
