@@ -280,7 +280,8 @@ fn Simulation.check_balance(self, steps: [Step], pumped: Milliliters, received: 
 }
 
 // Leaves the last day's counts in the tanks, and returns its liters. A fuller tank never takes
-// pressure from another, so a tank that's gaining won't stop because the others have filled.
+// pressure from another, or any of what's sent on, so a tank that's gaining won't stop because the
+// others have filled.
 fn Simulation.run_until_settled(
   self,
   timetable: Timetable,
@@ -297,9 +298,14 @@ fn Simulation.run_until_settled(
 
   claim if stay_dry(@camp, plan, old all_tanks) { stay_dry(@camp, plan, all_tanks) }
 
+  // A gain that's nothing to a large block may be sent on the next day, and be much to a small one.
+  // So where the rest is sent on, it takes two settled days in a row.
+  var was_settled = false
   for _ in 0..max_days_to_settle(all_tanks.size) {
     liters = @run_day(timetable, plan, steps, edit all_tanks)
-    if all_tanks.all(tank => has_settled(tank)) { return liters }
+    is_settled = all_tanks.all(tank => has_settled(tank))
+    if is_settled and (was_settled or plan.receivers.is_empty()) { return liters }
+    was_settled = is_settled
     for edit tank in all_tanks { tank = tank.days_later() }
   }
 

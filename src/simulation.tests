@@ -546,3 +546,19 @@ test "a block that the pipes serve fully takes its turn, and then draws less fro
   expect outcome.tanks.map(tank => tank.from_neighbors) == [120_000, 0]
   expect (outcome.pumped, outcome.returned()) == (1_320_000, 280_000)
 }
+
+test "the last liters that a large block gains go on to a small one in the long run" {
+  // `large` has 5 L a day to spare, and its tanks are just full on the second day.
+  text = """
+    source tower head=10
+    pumping 06:00-08:00
+    usage 1{",1".repeat(23)}
+    default from=tower length=10 diameter=100 zone=z elevation=20
+    block large households=5 tank=20001 people=1000 need=99.995
+    block small households=1 tank=100 people=1 need=10
+    timetable t z=06:00-08:00
+    tankers loads=1 size=100000 at=12:00 rest=zone
+    """
+
+  expect run_camp(text, :settled).tanks[1].used == 5000
+}
