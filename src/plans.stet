@@ -27,6 +27,19 @@ spec fn can_take(block: Block, piped: Tank, days: Int, size: Int, loads: Int) ->
     and loads * size < piped.capacity
 }
 
+// A block's share of its need in whole thousandths, with `trucked` counted in full.
+spec fn share_with(piped: Tank, trucked: Int) -> Int {
+  if piped.needed == 0 { 0 } else { 1000 * (piped.used + trucked) / piped.needed }
+}
+
+// Whether block `a` may have its turn before `b`, once each block has its `loads` of `load`.
+spec fn goes_first(a: Int, b: Int, piped: [Tank], loads: [Size], load: Int) -> Bool {
+  (mine, theirs) = (share_with(piped[a], loads[a] * load), share_with(piped[b], loads[b] * load))
+  mine < theirs
+    or (mine == theirs and piped[a].needed > piped[b].needed)
+    or (mine == theirs and piped[a].needed == piped[b].needed and a <= b)
+}
+
 // Gives out the loads one at a time. `piped` has each block's tank after `days` without tankers.
 pub fn Plan.new(tankers: Tankers, blocks: [Block], piped: [Tank], days: Int) -> Plan {
   require days > 0 and piped.size == blocks.size
@@ -40,6 +53,16 @@ pub fn Plan.new(tankers: Tankers, blocks: [Block], piped: [Tank], days: Int) -> 
 
   claim result.sent == tankers.loads or every at, loads in result.loads {
     not can_take(blocks[at], piped[at], days, tankers.size, loads)
+  }
+
+  // If the rest is sent on, every block with a road has a turn, and the neediest go first.
+  claim every at in result.receivers { at < blocks.size }
+  claim every at, block in blocks {
+    result.receivers.has(at) == (tankers.rest is :sent_on and block.has_road)
+  }
+
+  claim every j, later in result.receivers, earlier in result.receivers[..j] {
+    goes_first(earlier, later, piped, result.loads, tankers.size * days)
   }
 
   // The tanks' counts are for all of the days, and so is this.
@@ -73,6 +96,13 @@ pub fn Plan.new(tankers: Tankers, blocks: [Block], piped: [Tank], days: Int) -> 
 
 // The blocks that tankers can reach, by their places once each has its `loads` of `load`.
 fn neediest_first(blocks: [Block], piped: [Tank], loads: [Size], load: Int) -> List<Size> {
+  require piped.size == blocks.size and loads.size == blocks.size
+  claim every at in result { at < blocks.size }
+  claim every at, block in blocks { result.has(at) == block.has_road }
+  claim every j, later in result, earlier in result[..j] {
+    goes_first(earlier, later, piped, loads, load)
+  }
+
   List
     .filled_by(blocks.size, at => Size(at))
     .filter(at => blocks[at].has_road)

@@ -1,11 +1,11 @@
 // Steps a camp through some days under one timetable.
-import ./camps { Camp }
+import ./camps { Camp, Rest }
 import ./clock { Minute, minutes_per_day }
 import ./network { Flows }
 import ./plans { Plan }
 import ./tanks { Milliliters, Supply, Tank }
 import ./timetables { Timetable }
-import ./unloading
+import ./unloading { stays_in_zones }
 
 pub type Days = Int where 1 <= it <= 366
 pub type StepMinutes = Int where 1 <= it <= 60
@@ -141,11 +141,15 @@ pub spec fn are_books_for(camp: Camp, plan: Plan, days: Int, all_tanks: [Tank]) 
     }
 }
 
-// No block that's out of the source's reach has had a drop, except from its own loads.
+// No block that's out of the source's reach has had a drop, except from its own loads or as one of
+// the plan's receivers.
 pub spec fn stay_dry(camp: Camp, plan: Plan, all_tanks: [Tank]) -> Bool {
   all_tanks.size == camp.blocks.size and every at, tank in all_tanks {
     camp.network.is_above(camp.network.outlets[at])
-      or (tank.received == 0 and (plan.volume(camp, at) > 0 or tank.opening + tank.trucked == 0))
+      or (tank.received == 0
+        and (plan.volume(camp, at) > 0
+          or plan.receivers.has(at)
+          or tank.opening + tank.trucked + tank.from_neighbors == 0))
   }
 }
 
@@ -193,6 +197,16 @@ pub fn Simulation.run(self, timetable: Timetable) -> Outcome {
     }
   }
 
+  // Water is only sent on if the tankers' line says so, to blocks with a road, and within its zone.
+  claim if succeeds {
+    every at, block in @camp.blocks {
+      result.plan.receivers.has(at) == (@camp.tankers?.rest == Rest.sent_on and block.has_road)
+    }
+  }
+
+  claim if succeeds { stays_in_zones(@camp, result.plan, result.tanks) }
+  claim never uses Tank.top_up except [unloading.unload]
+
   // Tanks only receive piped water in `run_step`, whose claims say when, and only under this
   // timetable.
   claim never uses Tank.step except [Simulation.run_step]
@@ -234,6 +248,7 @@ fn Simulation.run_plan(
 ) -> Outcome {
   proved require @camp.can_use(timetable) and are_a_day_in(@camp, steps)
   proved require are_books_for(@camp, plan, 0, all_tanks) and stay_dry(@camp, plan, all_tanks)
+  proved require stays_in_zones(@camp, plan, all_tanks)
   proved require @period is :settled or every tank in all_tanks { tank.opening == 0 }
   claim if succeeds { result.timetable == timetable and result.plan == plan }
   claim if succeeds {
@@ -241,6 +256,7 @@ fn Simulation.run_plan(
   }
 
   claim if succeeds { @has_own_water(result.tanks) and @is_balanced(result) }
+  claim if succeeds { stays_in_zones(@camp, plan, result.tanks) }
 
   liters = match @period {
     :settled => @run_until_settled(timetable, plan, steps, edit all_tanks)
@@ -297,16 +313,24 @@ fn Simulation.run_until_settled(
   }
 
   claim if stay_dry(@camp, plan, old all_tanks) { stay_dry(@camp, plan, all_tanks) }
+  claim if succeeds and stays_in_zones(@camp, plan, old all_tanks) {
+    stays_in_zones(@camp, plan, all_tanks)
+  }
 
   // A gain that's nothing to a large block may be sent on the next day, and be much to a small one.
   // So where the rest is sent on, it takes two settled days in a row.
   var was_settled = false
   for _ in 0..max_days_to_settle(all_tanks.size) {
+    invariant if stays_in_zones(@camp, plan, old all_tanks) {
+      stays_in_zones(@camp, plan, all_tanks)
+    }
+
     liters = @run_day(timetable, plan, steps, edit all_tanks)
     is_settled = all_tanks.all(tank => has_settled(tank))
     if is_settled and (was_settled or plan.receivers.is_empty()) { return liters }
     was_settled = is_settled
     for edit tank in all_tanks { tank = tank.days_later() }
+    proof unloading.new_counts_stay_in_zones(@camp, plan, all_tanks)
   }
 
   fail network.Unsettled {}
@@ -341,6 +365,9 @@ fn Simulation.run_days(
   }
 
   claim if stay_dry(@camp, plan, old all_tanks) { stay_dry(@camp, plan, all_tanks) }
+  claim if succeeds and stays_in_zones(@camp, plan, old all_tanks) {
+    stays_in_zones(@camp, plan, all_tanks)
+  }
 
   var liters = 0.0
   for day in 0..days {
@@ -376,6 +403,9 @@ fn Simulation.run_day(
   }
 
   claim if stay_dry(@camp, plan, old all_tanks) { stay_dry(@camp, plan, all_tanks) }
+  claim if succeeds and stays_in_zones(@camp, plan, old all_tanks) {
+    stays_in_zones(@camp, plan, all_tanks)
+  }
 
   var flows = @camp.network.at_rest(), pumped = 0.0
   for done, step in steps {
@@ -432,7 +462,10 @@ fn Simulation.run_step(
   }
 
   claim every at, tank in old all_tanks {
-    all_tanks[at].opening == tank.opening and all_tanks[at].trucked == tank.trucked
+    all_tanks[at].opening == tank.opening
+      and all_tanks[at].trucked == tank.trucked
+      and all_tanks[at].left_over == tank.left_over
+      and all_tanks[at].from_neighbors == tank.from_neighbors
   }
 
   claim if succeeds {
