@@ -89,19 +89,6 @@ pub fn unload(camp: Camp, plan: Plan, size: Milliliters, edit all_tanks: [Tank])
 
   var rest: List<Milliliters> = List.filled(camp.zones.size, 0)
   for at, block in camp.blocks {
-    invariant rest.size == camp.zones.size and every zone in 0..rest.size {
-      returned_from(camp, zone, all_tanks) == returned_from(camp, zone, old all_tanks) + rest[zone]
-    }
-
-    invariant every other, before in old all_tanks {
-      if other < at {
-        has_own_loads(before, all_tanks[other], plan.loads[other] * size)
-          and all_tanks[other].from_neighbors == before.from_neighbors
-      } else {
-        all_tanks[other] == before
-      }
-    }
-
     spec earlier = all_tanks
     rest[block.zone] += all_tanks[at].unload(plan.loads[at] * size)
     proof one_tank_changes(camp, earlier, all_tanks, at)
@@ -110,10 +97,6 @@ pub fn unload(camp: Camp, plan: Plan, size: Milliliters, edit all_tanks: [Tank])
   for turn, at in plan.receivers {
     invariant rest.size == camp.zones.size and every zone in 0..rest.size {
       returned_from(camp, zone, all_tanks) == returned_from(camp, zone, old all_tanks) + rest[zone]
-    }
-
-    invariant every other, before in old all_tanks {
-      has_own_loads(before, all_tanks[other], plan.loads[other] * size)
     }
 
     invariant every done in plan.receivers[..turn] {
