@@ -562,3 +562,18 @@ test "the last liters that a large block gains go on to a small one in the long 
 
   expect run_camp(text, :settled).tanks[1].used == 5000
 }
+
+test "blocks settle, though one load fills them one after another" {
+  var text = """
+    source tower head=10
+    pumping 06:00-07:00
+    default from=tower zone=z length=10 diameter=50 elevation=20 households=1 people=1 need=30
+    tankers loads=1 size=100000 at={each("00:00", "15:00")} rest=zone
+    """
+
+  for at in 0..400 { text += "\nblock n{at} tank=100000" }
+
+  outcome = run_camp("{text}\ntimetable t z=06:00-07:00", :settled, step: 60)
+  expect outcome.tanks.all(tank => tank.dry_minutes == 0)
+  expect outcome.returned() == 88_000_000
+}

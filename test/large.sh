@@ -56,3 +56,12 @@ awk '
   { sent += $7; if ($5 + 0 < before[$1] || (before[$1] == 35 && $7 > 0)) harmed++ }
   END { if (harmed || sent != 10000) exit 1 }
 ' without with
+
+# Twelve of the largest loads leave some blocks with nothing, unless the rest is sent on. Then every
+# need is met, and the balance is within 10 L.
+tankers="tankers loads=12 size=100000 at=09:07"
+{ cat large.camp; echo "$tankers"; } | "$PROGRAM" - --tries 0 > returned
+{ cat large.camp; echo "$tankers rest=zone"; } | "$PROGRAM" - --tries 0 > sent_on
+grep -Eq '^1\. all open +0\.0% ' returned
+grep -Eq '^1\. all open +100\.0% .* 12 +29$' sent_on
+grep -Eq '^1\. all open +[0-9,.]+ +1,200,000\.000 .* 2,856,000\.000 .* -?[0-9]\.[0-9]+$' sent_on
