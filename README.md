@@ -61,7 +61,7 @@ written from right to left, as in Arabic, may disturb the report's columns.
 | `default` | Fields for the junctions and blocks below it. |
 | `timetable NAME` | Optional. `ZONE=HOURS` for every zone. |
 | `usage WEIGHTS` | Optional. 24 whole numbers with commas between, for how much is drawn in each hour from midnight. Without it, use peaks in the morning and the evening. |
-| `tankers` | Optional. At most `loads` loads a day (0 to 10,000), each of `size` liters (1 to 100,000), unloaded `at` a time from 00:00 to 23:59. |
+| `tankers` | Optional. At most `loads` loads a day (0 to 10,000), each of `size` liters (1 to 100,000), unloaded `at` a time from 00:00 to 23:59. `rest` is `zone` if what doesn't fit is sent on within the zone (`return`). |
 
 ## Tankers
 
@@ -76,12 +76,29 @@ tankers, and gives out whole loads, one at a time:
   A tie goes to the larger need, and then to the block that's earlier in the file.
 
 Tankers have their own pumps, so they need no pressure, open valve or pumping hours. What doesn't fit
-in a block's tanks is returned. If `at` falls inside a step of pumping, the loads may go in as that
-step begins, and NOTES.md says when. A time that's a multiple of `--step` is always kept exactly.
+in a block's tanks is returned, unless the line says `rest=zone`. If `at` falls inside a step of
+pumping, the loads may go in as that step begins, and NOTES.md says when. A time that's a multiple
+of `--step` is always kept exactly.
 
 All figures then come from the run with the loads. The report adds each block's daily loads, the
 water trucked and returned, and each timetable's loads sent and wanted. Loads wanted are those that
 would be sent if they never ran out. Where all blocks tie, the timetable that sends fewer comes first.
+
+### Sending the rest on
+
+    tankers loads=20 size=8000 at=15:00 rest=zone
+
+The plan is the same, and every block first takes what fits of its own loads. What didn't fit is
+added up for each zone, and goes at once to that zone's blocks that have a road, one after another.
+Each takes all that fits, and what's still left is returned.
+
+The block with the smallest share of its need goes first. That's its share as the plan ends, with its
+own loads in full, so it may be above 100% and the order is the same every day. A tie goes to the
+larger need, and then to the block that's earlier in the file.
+
+The figures, the ranking and the search all count this water. The loads and Trucked still come from
+the plan, and Returned is only what finally goes back. The long run is slow to find if hundreds of
+blocks in one zone fill one after another: 1,000 of them took 35 seconds for one timetable.
 
 ## How sure it is
 
@@ -95,11 +112,13 @@ tables. They're about runs that give a report. That a sound camp gets one is onl
 | The slots are whole, and fill exactly the pumping hours. Every timetable that's run, yours or the program's, gives each of the camp's zones at least one of them. | Reading hours from the file, giving them to the zone that you named, and printing them. |
 | A block takes in no piped water in a step unless the pump runs and its zone is open for all of that step. | That it does get water while they are, and how much. |
 | A block takes in no piped water in a step unless the head at the end of its pipe is above its inlets. Heads never rise on the way from the source, and none is left beyond ground that's too high for it. So a block never gets a drop by pipe if its inlets, or ground on the way, are at or above the source's head. | How much head is lost to friction, and so whether a block that's below the source has enough left. That the pump keeps to its `max_flow`. Putting "source too low" on the right row. |
-| Each tank's books balance to the milliliter: what it began with and was brought, by pipe or tanker, is what was used, returned or left. Water is only returned from a full tank. It never holds more than its block's tanks can, or less than nothing. | That the piped water which the tanks received is what was pumped, which is checked on every run. |
+| Each tank's books balance to the milliliter: what it began with and was brought, by pipe, as its own loads or from its neighbors', is what was used, didn't fit or is still there. Water is only sent on or returned from a full tank. It never holds more than its block's tanks can, or less than nothing. | That the piped water which the tanks received is what was pumped, which is checked on every run. |
 | Each block is asked for exactly its need each day, and never uses more. Households go short only when their tank is empty, and that time always counts as dry. | How the need is spread over the hours. |
 | With `--from-empty`, every tank begins empty. Without it, every tank ends the day with what it began with, to within 0.01% of its block's daily need plus 10 mL. | That this is the day which the camp comes to in the long run, and that later days have the same dry hours. Reading the option. |
 | No plan sends more loads than there are, or any to a block that has no road or that the pipes serve fully. Each block's tanks are brought exactly its planned loads each day. | Reading the `tankers` line and `road`. The time of day at which the loads go in. That tankers leave no block with less water. |
 | As a plan is made, a block only gets a load that it can take, and none is kept back while a block can take it. | Which block goes first when the loads run out, and then how many are wanted. That each run is given that very plan. |
+| Water is only sent on with `rest=zone`, and only to blocks that have a road. A zone's blocks never take more than was left over in that zone, so none leaves it. | Reading `rest`, and each block's zone. Printing the water that's returned. |
+| A plan with `rest=zone` gives every block with a road a turn, by smallest share, then larger need, then place in the file. At each unloading, own loads go in first. While a block that has a turn still has room, no later block in its zone takes any, and the zone returns nothing. | That each run is given that very order. |
 | The comparison has all of your timetables, and the hours of all three standard ones. Each has the result of its own run. If the search offers a timetable, it comes first. | Which hours the standard ones have. That the search is made, and how well it does. |
 | No timetable ranks above one whose worst-served block gets a larger share of its need, in whole tenths of a percent. Where all blocks tie, fewer loads sent comes first. | How other ties are broken. |
 | No two blocks have exactly the same name. The block table has one row for each, whose figures come from that block's tank and loads under the timetable that heads the column. The ranking has one row for each timetable, in order, with the figures of its own worst block, and its own plan's loads. | That invisible characters can't make a second name. Turning a tank's counts into liters per person and hours, the `*` marks, the ranking's columns for blocks short and the whole camp, the tables of valve hours and of the balance, and laying out the page. |
@@ -122,9 +141,9 @@ The rest of the table's right-hand column is only tested. These are the main tes
 - Pressures and flows are compared with sums done by hand, and with the laws of flow on random networks.
 - The long-run day is compared with a slow model that has none of the program's code, and runs every
   day until the days repeat. It has up to five blocks that share pipes, with rises and a limited
-  pump, and goes in steps of an hour. It's run with loads too. Volumes agree to 0.05% of a block's
-  need.
-- Plans are compared with a model that looks at every block for every load.
+  pump, and goes in steps of an hour. It's run with loads too, and with the rest sent on. Volumes
+  agree to 0.05% of a block's need.
+- Plans are compared with a model that looks at every block for every load and every turn.
 - Random camps are run with and without tankers, and no block may lose more than 0.02% of its need.
 - A second model goes a minute at a time, for the first day of blocks that have their own pipes.
 - Printed reports are read back. Each column's valve hours are run again, and have to give that
