@@ -104,24 +104,27 @@ blocks in one zone fill one after another: 1,000 of them took 35 seconds for one
 
 ### Proved
 
-The proofs begin with the camp as it was read from the file, and end with the cells of the report's
-tables. They're about runs that give a report. That a sound camp gets one is only tested.
+The proofs begin with the camp as the program has read it, and are about runs that give a report.
+Reading the file and the options is only tested, and so is that a sound camp gets a report.
 
-| What's proved | Where the proof stops |
+| What's proved | What's only tested |
 |-|-|
-| The slots are whole, and fill exactly the pumping hours. Every timetable that's run, yours or the program's, gives each of the camp's zones at least one of them. | Reading hours from the file, giving them to the zone that you named, and printing them. |
-| A block takes in no piped water in a step unless the pump runs and its zone is open for all of that step. | That it does get water while they are, and how much. |
-| A block takes in no piped water in a step unless the head at the end of its pipe is above its inlets. Heads never rise on the way from the source, and none is left beyond ground that's too high for it. So a block never gets a drop by pipe if its inlets, or ground on the way, are at or above the source's head. | How much head is lost to friction, and so whether a block that's below the source has enough left. That the pump keeps to its `max_flow`. Putting "source too low" on the right row. |
-| Each tank's books balance to the milliliter: what it began with and was brought, by pipe, as its own loads or from its neighbors', is what was used, didn't fit or is still there. Water is only sent on or returned from a full tank. It never holds more than its block's tanks can, or less than nothing. | That the piped water which the tanks received is what was pumped, which is checked on every run. |
-| Each block is asked for exactly its need each day, and never uses more. Households go short only when their tank is empty, and that time always counts as dry. | How the need is spread over the hours. |
-| With `--from-empty`, every tank begins empty. Without it, every tank ends the day with what it began with, to within 0.01% of its block's daily need plus 10 mL. | That this is the day which the camp comes to in the long run, and that later days have the same dry hours. Reading the option. |
-| No plan sends more loads than there are, or any to a block that has no road or that the pipes serve fully. Each block's tanks are brought exactly its planned loads each day. | Reading the `tankers` line and `road`. The time of day at which the loads go in. That tankers leave no block with less water. |
-| As a plan is made, a block only gets a load that it can take, and none is kept back while a block can take it. | Which block goes first when the loads run out, and then how many are wanted. That each run is given that very plan. |
-| Water is only sent on with `rest=zone`, and only to blocks that have a road. A zone's blocks never take more than was left over in that zone, so none leaves it. | Reading `rest`, and each block's zone. Printing the water that's returned. |
-| A plan with `rest=zone` gives every block with a road a turn, by smallest share, then larger need, then place in the file. At each unloading, own loads go in first. While a block that has a turn still has room, no later block in its zone takes any, and the zone returns nothing. | That each run is given that very order. |
-| The comparison has all of your timetables, and the hours of all three standard ones. Each has the result of its own run. If the search offers a timetable, it comes first. | Which hours the standard ones have. That the search is made, and how well it does. |
-| No timetable ranks above one whose worst-served block gets a larger share of its need, in whole tenths of a percent. Where all blocks tie, fewer loads sent comes first. | How other ties are broken. |
-| No two blocks have exactly the same name. The block table has one row for each, whose figures come from that block's tank and loads under the timetable that heads the column. The ranking has one row for each timetable, in order, with the figures of its own worst block, and its own plan's loads. | That invisible characters can't make a second name. Turning a tank's counts into liters per person and hours, the `*` marks, the ranking's columns for blocks short and the whole camp, the tables of valve hours and of the balance, and laying out the page. |
+| **Slots.** They're whole, and fill exactly the pumping hours. Every timetable, yours or the program's, gives each zone at least one. | |
+| **Valves.** A block gets piped water only while the pump runs and its zone is open. | That it does get water then, and how much. |
+| **Pressure.** A block gets piped water only while the head at the end of its pipe is above its inlets. So it gets none if its inlets, or ground on the way, are at or above the source's head. | How much head is lost to friction, and so whether a lower block has enough left. That the pump keeps to its `max_flow`. |
+| **Tanks.** Every milliliter that a block began with or was brought is used, still stored, sent on or returned. Its tanks never hold more than their size, or less than nothing. | |
+| **Need.** Each block asks for exactly its need each day, and never uses more. It goes short only when its tanks are empty, and that time always counts as dry. | How the need is spread over the hours. That no other time is wrongly counted as dry. |
+| **The days reported.** With `--from-empty`, every tank begins empty. | That the long-run day is the one that the camp comes to. In rare camps it isn't, and a small block beside a far larger one is shown with too little: see REVIEWS.md. |
+| **Loads.** No more are sent than there are. None goes to a block with no road, or to one that the pipes serve fully. (With `--from-empty` few blocks are served fully, since a dry first night counts.) Each block is brought exactly its planned loads each day. | The time of day at which they go in. That tankers leave no block with less water. |
+| **Planning the loads.** A block only gets a load that it can take, and none is kept back while a block can take it. | Which block goes first when the loads run out, and then how many are wanted. |
+| **Sending on.** Water is only sent on or returned from full tanks. It's only sent on with `rest=zone`, only to blocks with a road, and never out of its zone. | |
+| **The order of sending on.** Own loads go in first. Then each block with a road has a turn, by smallest share, then larger need, then place in the file. While one still has room, no later one in its zone takes any, and the zone returns nothing. | |
+| **The timetables compared.** All of yours are there, and the hours of the three standard ones. Each has the result of its own run. | Which hours the standard ones have. That the search is made, and how well it does. |
+| **Ranking.** No timetable ranks above one whose worst-served block gets a larger share of its need, in whole tenths of a percent. | How the report breaks ties. Only the sorting itself is proved to put fewer loads first where all blocks tie. |
+| **The report.** Each block has one row, with figures from its own tanks and loads under that column's timetable. Each timetable has one row in the ranking, in order, with its own worst block and loads. | Turning those into percentages, liters per person and hours. Everything else that's printed, including the valve hours, the water balance, `*` and "source too low". |
+
+Planning the loads and the order of sending on are each proved on their own. It's only tested that a
+run follows that very plan and order, and so that it sends any load, or sends anything on, at all.
 
 ### Checked on every run
 
@@ -129,14 +132,16 @@ tables. They're about runs that give a report. That a sound camp gets one is onl
   each block and step of pumping, and by a trillionth of the total. If it's off by more, there's no
   report. What's pumped is the sum of the flows that the solver sends to the blocks, so this catches
   water that's lost or added at a tank, but not a wrong flow.
+- A day is only reported as the long run if every block ends it with the water that it began with, to
+  within 0.01% of its daily need plus 10 mL.
 - Flows are used only once each pipe and inlet agrees with its friction law.
 - A timetable of yours is refused unless it gives every zone whole slots while the pump runs, and a
-  camp is refused if a name is used twice.
-- `best found` is listed only if it beats the fairest of the others.
+  camp is refused if a name is used twice. That invisible characters can't disguise one is only tested.
+- `best found` is listed only if it beats the fairest of the others, so it always comes first.
 
 ### Only tested
 
-The rest of the table's right-hand column is only tested. These are the main tests:
+These are the main tests of what isn't proved:
 
 - Pressures and flows are compared with sums done by hand, and with the laws of flow on random networks.
 - The long-run day is compared with a slow model that has none of the program's code, and runs every
