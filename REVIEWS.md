@@ -60,3 +60,82 @@ It was only seen beside a far larger block, and in a narrow band of that block's
    which no camp has, the run was stopped at 3 minutes.
 5. **A long step can move the figures by points.** In the hillside camp, the worst block under
    `all open` gets 27.1% with `--step 1` or 5, and 21.6% with `--step 60`. README.md doesn't warn of it.
+
+## 2027-01-08, second review, at 49ad75b
+
+Two more bugs, both with `rest=zone`. The code is the same as in the review above, whose numbers go
+on here.
+
+### What was tried
+- The search, with no options, on 2,056 ordinary random camps of 2 to 120 blocks, and on 2,000 without
+  tankers whose pump only just meets the need. All gave a report.
+- The hillside camp and variants of it, over a range of `max_flow`: 1,260 runs. 12 met bug 2.
+- 3,000 random camps with the clock moved on, each block's pipe cut in two, and the camp doubled on
+  twice the pump. No block's figure moved by more than 0.1. With loads at odd minutes and steps of up
+  to 60, no block lost water.
+- `best found` pasted back as a timetable, one core against four, and a file read through a link or
+  a pipe. Each gave the same answer.
+- Options at and past their limits, numbers such as `2,200`, `nan` and Arabic digits, and names such
+  as `block`, `slot`, `1.` and Arabic ones. Each was read rightly or refused.
+- The chain of large blocks that the review above left out, which gave bug 3.
+
+### Bug 2: a sound camp with `rest=zone` and a `max_flow` can get no report
+With no options:
+
+    pumping 06:00-10:00
+    source tower head=30 max_flow=1.389
+    default from=tower length=100 diameter=75 zone=z need=35 tank=1000 households=70 people=400
+    block low elevation=0
+    block high elevation=10
+    tankers loads=1 size=8000 at=15:00 rest=zone
+
+**The right answer:** both blocks get 100% of their need, with 1 load sent and 1.6 L returned. The
+pump gives 20,001.6 L a day (20 cubic meters in four hours, rounded), the tanker 8,000 L, and the camp
+needs 28,000 L. The program reports just that without `rest=zone`. With it, `max_flow=1.388` and
+`1.39` each get a report.
+
+**What it did:** it printed only "the simulation didn't settle on an answer", with exit code 4. So it
+did with `--tries 0`, `--step 1` and `--step 60`.
+
+**It also happens where every listed timetable has an answer.** In examples/hillside.camp, give the
+source `max_flow=1.69` and add README.md's line `tankers loads=20 size=8000 at=15:00 rest=zone`. With
+`--tries 0`, three timetables meet every need, and `current` comes first with 6 loads. With no options
+there should be that report or a better one, but there's the same message and no report.
+
+For that camp, 4 of 450 runs failed so: `max_flow` from 1.50 to 2.99, with three `tankers` lines.
+
+### Bug 3: with `rest=zone`, a chain of large blocks can leave the long run wrong
+With `--tries 0`:
+
+    pumping 06:00-08:00
+    source tower head=60 max_flow=20
+    usage 0,0,0,0,0,0,0,0,1,1,1,1,1,1,1,1,1,1,1,1,0,0,0,0
+    default from=tower length=10 diameter=200 need=36 households=400 people=2000 tank=180.01
+    block A1 zone=a elevation=70
+    block A2 zone=a elevation=0
+    block B1 zone=b elevation=30
+    block B2 zone=b elevation=0
+    block small zone=c elevation=20 households=1 people=1 road=no
+    timetable mine a=07:00-08:00 b=06:00-08:00 c=06:00-07:00
+    tankers loads=2 size=72003 at=14:00 rest=zone
+
+**The right answer:** under `mine`, `small` gets 6.0 L a day and is dry for 20.9 hours, so `mine`
+ranks above `all open`. The pump and the loads bring 288,006 L, and the four large blocks need
+288,000 L. The program says so itself with `tank=180`, `200` or `1000`. `--from-empty 366` averages
+5.9 L, with its dry first days.
+
+**What it did:** it gave `small` 5.0 L and 21.3 dry hours, and ranked `mine` below `all open`, with no
+warning.
+
+It's like bug 1, and as unlikely: the camp was built to show it.
+
+### For the owner to decide
+6. **The usual 1,000 tries can miss a far fairer timetable.** Of 188 small camps that go short, 2
+   gained over 5 points with `--tries 10000`. In one, with 10 blocks and 4 zones, the worst block went
+   from 62.1% to 79.0%. More tries can also do a little worse: the hillside camp gets 65.7% with
+   1,000, 65.6% with 2,000 and 67.7% with 5,000. Should small camps get more tries, as they're quick?
+7. **The usual step can move a figure too** (see 5). Between `--step 5` and `--step 1`, some block
+   moved by 0.3 L a person or more in 193 of 3,000 camps. The most was 2.3 L, and 2.2 dry hours.
+8. **A camp can't be entered a household at a time,** and README.md gives no limit on blocks. With no
+   tankers and `--tries 0`, 500 one-household blocks along one main took 2 s, 1,000 took 45 s, and
+   2,000 were stopped at 200 s. A tree of 14,400 was stopped at 70 s.
