@@ -23,3 +23,16 @@ test "a zone's turn is for the need of all its blocks" {
   expect standard_timetables(camp)[2].open
     == [[true, true, true, false], [false, false, false, true]]
 }
+
+const example: [u8] = embed "../examples/hillside.camp"
+
+test "the search loses no report, though some of its timetables only just meet the need" {
+  set_time_limit(120s)
+  text = example.utf8_lossy().replace("head=672", "head=672 max_flow=1.69")
+  run = simulation_of("{text}\ntankers loads=20 size=8000 at=15:00 rest=zone")
+  listed = compare(run, tries: 0)
+  expect (listed.size, listed[0].timetable.name, listed[0].plan.sent) == (3, "current", 6)
+  expect listed.all(outcome => outcome.tanks.all(tank => tank.used == tank.needed))
+  expect compare(run, tries: 1000).filter(outcome => outcome.timetable.name != "best found")
+    == listed
+}

@@ -67,11 +67,15 @@ const small_pump = """
   default from=S length=10 diameter=100 households=10 tank=1000 need=24 zone=z
   """
 
-fn expect_report(options: Str, lines: Str, report_text: Str) {
+fn expect_printed(options: Str, camp: Str, report_text: Str) {
   with_tool(() => {
-    expect run_command("- {options}", input: "{small_pump}\n{lines}\n")
+    expect run_command("- {options}", input: "{camp}\n")
       == CommandResult { exit_code: 0, stdout: "{report_text}\n" }
   })
+}
+
+fn expect_report(options: Str, lines: Str, report_text: Str) {
+  expect_printed(options, "{small_pump}\n{lines}", report_text)
 }
 
 test "blocks that the pipes can't reach share the loads" with scenarios {
@@ -576,5 +580,45 @@ test "the rest is sent on from the first day, and fills tanks over the days" wit
     Water balance, in liters over 2 days
     Timetable    Pumped    Trucked  Returned       Used  Added to tanks  Rounding
     1. all open   0.000  8,000.000   200.000  7,200.000         600.000     0.000
+    """)
+}
+
+test "a camp with a few liters a day to spare meets every need, and returns them" with scenarios {
+  (options, max_flow, spare) =
+    each(("", "1.389", "1.600"), ("--tries 0 --step 60", "1.3891", "3.040"))
+  camp = """
+    pumping 06:00-10:00
+    source tower head=30 max_flow={max_flow}
+    default from=tower length=100 diameter=75 zone=z need=35 tank=1000 households=70 people=400
+    block low elevation=0
+    block high elevation=10
+    tankers loads=1 size=8000 at=15:00 rest=zone
+    """
+
+  expect_printed(options, camp, """
+    800 people in 2 blocks and 1 zone.
+    The pump runs 06:00-10:00, in slots of 60 minutes.
+    Tankers bring up to 1 load of 8,000 L at 15:00.
+    What does not fit is sent on within the zone.
+    Figures are for a day in the long run, once the tanks have settled.
+
+    Timetables, fairest first
+                 Worst block  Worst block  Worst block  Blocks  Whole camp  Loads   Loads
+    Timetable       need met     L/person    dry hours   short    L/person   sent  wanted
+    1. all open       100.0%         35.0          0.0       0        35.0      1       1
+
+    Valve hours
+    Zone  1. all open
+    z     06:00-10:00
+
+    Liters per person and dry hours (* marks the worst served, if it goes short)
+                         Need           1. all open
+    Block  Zone  People   L/p     L/p  dry h  loads
+    low    z        400  35.0    35.0    0.0      0
+    high   z        400  35.0    35.0    0.0      1
+
+    Water balance, in liters over 1 day
+    Timetable        Pumped    Trucked  Returned        Used  Added to tanks  Rounding
+    1. all open  20,00{spare}  8,000.000     {spare}  28,000.000           0.000     0.000
     """)
 }
