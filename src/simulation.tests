@@ -577,3 +577,62 @@ test "blocks settle, though one load fills them one after another" {
   expect outcome.tanks.all(tank => tank.dry_minutes == 0)
   expect outcome.returned() == 88_000_000
 }
+
+// Liters a day, from a cupful to a tankful.
+fn drawn_spare(edit rng: random.Rng) -> F64 { spread(edit rng, 0.2, 200.0) }
+
+// Any block can take all of the pump's flow, and its tanks hold several days' need. So while one is
+// short, the pump never slows and nothing is returned.
+test "a camp whose water only just meets its need, or only just fails to, uses all that it can" (
+  seed: u32,
+) {
+  var rng = random.new(seed), blocks = "", need = 0
+  for at in 0..rng.between(2, 8) {
+    people = rng.between(100, 600)
+    blocks += "\nblock n{at} people={people} elevation={rng.below(20)}"
+    blocks += " tank={spread(edit rng, 1000.0, 1e5)}"
+    need += 35 * people
+  }
+
+  loads = rng.between(1, 4)
+  size = need * rng.between(10, 60) / 100 / loads
+  spare = drawn_spare(edit rng) * each(1.0, -1.0)
+  hours = ["06:00-10:00", "22:00-02:00", "05:00-07:00,17:00-19:00"][rng.below(3)]
+  text = """
+    pumping {hours}
+    source tower head=60 max_flow={(F64(need - loads * size) + spare) / 14_400.0}
+    default from=tower length=100 diameter=100 zone=z need=35 households=70{blocks}
+    timetable t z={hours}
+    tankers loads={loads} size={size} at={rng.below(24)}:00 rest=zone
+    """
+
+  used = run_camp(text, :settled, step: 60).tanks.sum(tank => tank.used)
+  expect is_near(used, tanks.milliliters(F64(need) + min(spare, 0.0)), 3500)
+}
+
+// Each junction is a rise that passes 20,000 L a day and some to spare, first to a low block and
+// then to a high one in the next zone. That sends the rest of its load on to its own zone's low
+// block, so the spare water takes a day for each zone to come round.
+test "so does one whose spare water goes round a ring of zones" (seed: u32) {
+  var rng = random.new(seed), hours = ""
+  zones = rng.between(2, 8)
+  var text = """
+    pumping 06:00-10:00
+    source tower head=50
+    default length=10 diameter=100 need=35 tank=1000 households=70 people=400
+    tankers loads={zones} size=8000 at=15:00 rest=zone
+    """
+
+  most_spare = drawn_spare(edit rng)
+  for at in 0..zones {
+    flow = (20_000.2 + most_spare * rng.float()) / 14_400.0
+    length = 20.0 * 0.04.pow(4.87) / (10.67 * (flow / 140_000.0).pow(1.852))
+    text += "\njunction j{at} from=tower length={length} diameter=40 elevation=30"
+    text += "\nblock low{at} from=j{at} zone=z{at} elevation=0"
+    text += "\nblock high{at} from=j{at} zone=z{(at + 1) % zones} elevation=10"
+    hours += " z{at}=06:00-10:00"
+  }
+
+  outcome = run_camp("{text}\ntimetable t{hours}", :settled, step: 60)
+  expect outcome.tanks.all(tank => tank.used == tank.needed)
+}
