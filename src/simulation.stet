@@ -1,6 +1,7 @@
 // Steps a camp through some days under one timetable.
 import ./camps { Camp, Rest }
 import ./clock { Minute, minutes_per_day }
+import ./long_run { Approach }
 import ./network { Flows }
 import ./plans { Plan }
 import ./tanks { Milliliters, Supply, Tank }
@@ -295,9 +296,7 @@ fn Simulation.check_balance(self, steps: [Step], pumped: Milliliters, received: 
   if (pumped - received).abs() > allowed { fail Unbalanced {} }
 }
 
-// Leaves the last day's counts in the tanks, and returns its liters. A fuller tank never takes
-// pressure from another, or any of what's sent on, so a tank that's gaining won't stop because the
-// others have filled.
+// Leaves the last day's counts in the tanks, and returns its liters.
 fn Simulation.run_until_settled(
   self,
   timetable: Timetable,
@@ -320,24 +319,41 @@ fn Simulation.run_until_settled(
   // A gain that's nothing to a large block may be sent on the next day, and be much to a small one.
   // So where the rest is sent on, it takes two settled days in a row.
   var was_settled = false
+  var approach = Approach(all_tanks.size)
   for _ in 0..max_days_to_settle(all_tanks.size) {
+    invariant if stay_dry(@camp, plan, old all_tanks) {
+      stay_dry(@camp, plan, all_tanks) and every at, outlet in @camp.network.outlets {
+        @camp.network.is_above(outlet)
+          or plan.volume(@camp, at) > 0
+          or plan.receivers.has(at)
+          or approach.leaves_empty(at)
+      }
+    }
+
     invariant if stays_in_zones(@camp, plan, old all_tanks) {
       stays_in_zones(@camp, plan, all_tanks)
     }
 
-    liters = @run_day(timetable, plan, steps, edit all_tanks)
+    liters = @run_day(timetable, plan, steps, edit all_tanks, approach.needs_fine_flows())
     is_settled = all_tanks.all(tank => has_settled(tank))
-    if is_settled and (was_settled or plan.receivers.is_empty()) { return liters }
+    if is_settled
+        and (was_settled or plan.receivers.is_empty())
+        and not approach.is_trying_a_leap() {
+      return liters
+    }
+
     was_settled = is_settled
-    for edit tank in all_tanks { tank = tank.days_later() }
+    levels = approach.next_levels(all_tanks)
+    for at, edit tank in all_tanks { tank = tank.starting_at(levels[at]) }
     proof unloading.new_counts_stay_in_zones(@camp, plan, all_tanks)
   }
 
   fail network.Unsettled {}
 }
 
-// Blocks may fill one after another, and each then takes a few days.
-fn max_days_to_settle(block_count: Size) -> Int { 1000 + 10 * block_count }
+// This only stops a run that a bug has made endless. Blocks may fill one after another, and each
+// then takes some days.
+fn max_days_to_settle(block_count: Size) -> Int { 10_000 + 100 * block_count }
 
 // A tenth of the finest share that the ranking sees, and a little for rounding.
 fn slack(tank: Tank) -> Milliliters { tank.needed / 10_000 + 10 }
@@ -393,6 +409,7 @@ fn Simulation.run_day(
   plan: Plan,
   steps: [Step],
   edit all_tanks: [Tank],
+  is_fine: Bool = false,
 ) -> F64 {
   proved require @camp.can_use(timetable) and are_a_day_in(@camp, steps)
   proved require all_tanks.size == @camp.blocks.size and plan.loads.size == @camp.blocks.size
@@ -425,7 +442,7 @@ fn Simulation.run_day(
       unloading.unload(@camp, plan, tankers.size, edit all_tanks)
     }
 
-    pumped += @run_step(timetable, step, edit flows, edit all_tanks)
+    pumped += @run_step(timetable, step, edit flows, edit all_tanks, is_fine)
   }
 
   pumped
@@ -438,6 +455,7 @@ fn Simulation.run_step(
   step: Step,
   edit flows: Flows,
   edit all_tanks: [Tank],
+  is_fine: Bool,
 ) -> F64 {
   proved require @camp.can_use(timetable)
     and step.is_in(@camp)
@@ -489,7 +507,10 @@ fn Simulation.run_step(
     if is_open[at] { F64(all_tanks[at].room(step.wanted[at])) / 1000.0 / seconds } else { 0.0 }
   })
 
+  // Solving again from the first answer all but removes the solver's slack.
   flows = @camp.network.solve(limits, flows)
+  if is_fine { flows = @camp.network.solve(limits, flows) }
+
   for at, edit tank in all_tanks {
     // A shut valve leaves the supply no pressure, and so does a head that's too low.
     invariant every other, outlet in @camp.network.outlets {

@@ -636,3 +636,34 @@ test "so does one whose spare water goes round a ring of zones" (seed: u32) {
   outcome = run_camp("{text}\ntimetable t{hours}", :settled, step: 60)
   expect outcome.tanks.all(tank => tank.used == tank.needed)
 }
+
+test "a small block settles, though the solver's slack for a vast one is more than it has to spare" {
+  text = """
+    pumping 06:00-09:00,17:00-19:00
+    source n0 head=9000 max_flow=310.498089844
+    block n1 from=n0 zone=z elevation=8627.075476 length=0.213019 diameter=60.754462 need=57.221556 tank=1514.708544 inlet=2104.301209 households=1000 people=100000
+    block n2 from=n1 zone=z elevation=8995.211943 length=2.820478 diameter=192.733757 need=76.883470 tank=154.150280 inlet=849.120666 households=100000 people=1
+    timetable t z=06:00-09:00,17:00-19:00
+    """
+
+  expect run_camp(text, :settled, step: 60) succeeds
+}
+
+test "in a slow camp, a block that gets exactly its need is still dry until its load comes" {
+  // `exact` has drawn its last drop by 13:00 on each day, however large its tanks are.
+  text = """
+    pumping 06:00-10:00
+    source tower head=30 max_flow=1.389
+    usage 1,1,1,1,1,1,1,1,1,1,1,1,1,0,0,1,1,1,1,1,1,1,1,1
+    default from=tower length=100 diameter=75 zone=z need=35 tank=1000 households=70 people=400
+    block low elevation=0
+    block high elevation=10
+    block exact elevation=40 zone=y need=20
+    timetable t z=06:00-10:00 y=06:00-10:00
+    tankers loads=2 size=8000 at=15:00 rest=zone
+    """
+
+  outcome = run_camp(text, :settled)
+  expect outcome.tanks.map(tank => tank.dry_minutes) == [0, 0, 120]
+  expect outcome.returned() == 1600
+}

@@ -10,7 +10,7 @@ pub type Tank {
   pub readonly capacity: Milliliters,
   pub readonly level: Milliliters = 0,
   pub readonly opening: Milliliters = 0,
-  peak: Milliliters = 0,
+  pub readonly peak: Milliliters = 0,
   pub readonly received: Milliliters = 0,
   pub readonly trucked: Milliliters = 0,
   pub readonly left_over: Milliliters = 0,
@@ -102,6 +102,13 @@ pub fn Tank.top_up(edit self, offered: Milliliters) -> Milliliters {
   offered - taken
 }
 
+// The same tank holding `level`, with new counts.
+pub fn Tank.starting_at(self, level: Milliliters) -> Tank {
+  require level <= @capacity
+
+  Tank { capacity: @capacity, level, opening: level, peak: level }
+}
+
 // The tank as a later day finds it, with new counts. One that met every need and still gained
 // will go on gaining until it's full, so this skips the days that would take.
 pub fn Tank.days_later(self) -> Tank {
@@ -113,6 +120,5 @@ pub fn Tank.days_later(self) -> Tank {
   }
 
   is_gaining = @used == @needed and @level > @opening
-  level = if is_gaining { @level + (@capacity - @peak) } else { @level }
-  Tank { capacity: @capacity, level, opening: level, peak: level }
+  @starting_at(if is_gaining { @level + (@capacity - @peak) } else { @level })
 }
