@@ -622,3 +622,93 @@ test "a camp with a few liters a day to spare meets every need, and returns them
     1. all open  20,00{spare}  8,000.000     {spare}  28,000.000           0.000     0.000
     """)
 }
+
+test "a small block gets what a large one has to spare, once that one's tanks are full"
+    with scenarios {
+  (options, tank) = each(("", "131.28"), ("--tries 0", "131.27"))
+  camp = """
+    pumping 06:00-12:00
+    source tower head=30 max_flow=3.241
+    usage 1,1,1,1,1,1,1,1,1,1,1,1,1,1,1,1,1,1,1,1,1,1,1,1
+    default from=tower length=10 diameter=100 zone=z need=35
+    block large elevation=0 households=400 tank={tank} people=2000
+    block small elevation=20 households=1 tank=100 people=1
+    """
+
+  expect_printed(options, camp, """
+    2,001 people in 2 blocks and 1 zone.
+    The pump runs 06:00-12:00, in slots of 60 minutes.
+    Figures are for a day in the long run, once the tanks have settled.
+
+    Timetables, fairest first
+                 Worst block  Worst block  Worst block  Blocks  Whole camp
+    Timetable       need met     L/person    dry hours   short    L/person
+    1. all open        16.0%          5.6         20.2       1        35.0
+
+    Valve hours
+    Zone  1. all open
+    z     06:00-12:00
+
+    Liters per person and dry hours (* marks the worst served, if it goes short)
+                         Need    1. all open
+    Block  Zone  People   L/p     L/p  dry h
+    large  z      2,000  35.0    35.0    0.0
+    small  z          1  35.0     5.6*  20.2
+
+    Water balance, in liters over 1 day
+    Timetable        Pumped        Used  Added to tanks  Rounding
+    1. all open  70,005.600  70,005.600           0.000     0.000
+    """)
+}
+
+test "so it does at the end of a chain of large blocks, and the ranking follows" with scenarios {
+  camp = """
+    pumping 06:00-08:00
+    source tower head=60 max_flow=20
+    usage 0,0,0,0,0,0,0,0,1,1,1,1,1,1,1,1,1,1,1,1,0,0,0,0
+    default from=tower length=10 diameter=200 need=36 households=400 people=2000 tank=180.01
+    block A1 zone=a elevation=70
+    block A2 zone=a elevation=0
+    block B1 zone=b elevation=30
+    block B2 zone=b elevation=0
+    block small zone=c elevation=20 households=1 people=1 road=no
+    timetable mine a=07:00-08:00 b=06:00-08:00 c=06:00-07:00
+    tankers loads=2 size=72003 at=14:00 rest=zone
+    """
+
+  expect_printed("--tries 0", camp, """
+    8,001 people in 5 blocks and 3 zones.
+    The pump runs 06:00-08:00, in slots of 60 minutes.
+    Tankers bring up to 2 loads of 72,003 L at 14:00.
+    What does not fit is sent on within the zone.
+    Figures are for a day in the long run, once the tanks have settled.
+
+    Timetables, fairest first
+                    Worst block  Worst block  Worst block  Blocks  Whole camp  Loads   Loads
+    Timetable          need met     L/person    dry hours   short    L/person   sent  wanted
+    1. equal turns        50.0%         18.0         16.0       2        27.0      2       4
+    2. mine               16.6%          6.0         20.9       1        36.0      2       2
+    3. all open           16.6%          6.0         21.9       1        36.0      2       2
+
+    Valve hours
+    Zone  1. equal turns  2. mine      3. all open
+    a     06:00-07:00     07:00-08:00  06:00-08:00
+    b     06:00-07:00     06:00-08:00  06:00-08:00
+    c     07:00-08:00     06:00-07:00  06:00-08:00
+
+    Liters per person and dry hours (* marks the worst served, if it goes short)
+                         Need        1. equal turns               2. mine           3. all open
+    Block  Zone  People   L/p     L/p  dry h  loads     L/p  dry h  loads     L/p  dry h  loads
+    A1     a      2,000  36.0    36.0    0.0      1    36.0    0.0      1    36.0    0.0      1  source too low
+    A2     a      2,000  36.0    18.0*  16.0      0    36.0    0.0      0    36.0    0.0      0
+    B1     b      2,000  36.0    36.0    0.0      1    36.0    0.0      1    36.0    0.0      1
+    B2     b      2,000  36.0    18.0*  16.0      0    36.0    0.0      0    36.0    0.0      0
+    small  c          1  36.0    36.0    0.0      0     6.0*  20.9      0     6.0*  21.9      0
+
+    Water balance, in liters over 1 day
+    Timetable            Pumped      Trucked  Returned         Used  Added to tanks  Rounding
+    1. equal turns   72,036.000  144,006.000     0.000  216,042.000           0.000     0.000
+    2. mine         144,000.000  144,006.000     0.000  288,006.000           0.000     0.000
+    3. all open     144,000.000  144,006.000     0.000  288,006.000           0.000     0.000
+    """)
+}
