@@ -159,6 +159,14 @@ spec fn ends_as_it_began(tank: Tank) -> Bool {
   (tank.level - tank.opening).abs() <= tank.needed / 10_000 + 10
 }
 
+// Whatever a tank still gains may go to any other block once it's full. All of that together is too
+// little to matter to even the smallest: a thousandth of its need, and 10 mL.
+spec fn has_no_more_to_come(all_tanks: [Tank]) -> Bool {
+  every tank in all_tanks {
+    all_tanks.sum(other => max(other.level - other.opening, 0)) <= tank.needed / 1000 + 10
+  }
+}
+
 // No block's figures rest on water that was in its tanks from the start, and was never replaced.
 spec fn Simulation.has_own_water(self, all_tanks: [Tank]) -> Bool {
   every tank in all_tanks {
@@ -184,6 +192,7 @@ pub fn Simulation.run(self, timetable: Timetable) -> Outcome {
   claim if succeeds { stay_dry(@camp, result.plan, result.tanks) }
 
   claim if succeeds { @has_own_water(result.tanks) and @is_balanced(result) }
+  claim if succeeds and @period is :settled { has_no_more_to_come(result.tanks) }
 
   // No more loads are sent than there are, and only to blocks with a road that the pipes leave
   // short.
@@ -257,6 +266,7 @@ fn Simulation.run_plan(
   }
 
   claim if succeeds { @has_own_water(result.tanks) and @is_balanced(result) }
+  claim if succeeds and @period is :settled { has_no_more_to_come(result.tanks) }
   claim if succeeds { stays_in_zones(@camp, plan, result.tanks) }
 
   liters = match @period {
@@ -308,7 +318,7 @@ fn Simulation.run_until_settled(
   proved require are_books_for(@camp, plan, 0, all_tanks)
   claim if succeeds { are_books_for(@camp, plan, 1, all_tanks) }
   claim if succeeds {
-    every tank in all_tanks { ends_as_it_began(tank) }
+    has_no_more_to_come(all_tanks) and every tank in all_tanks { ends_as_it_began(tank) }
   }
 
   claim if stay_dry(@camp, plan, old all_tanks) { stay_dry(@camp, plan, all_tanks) }

@@ -667,3 +667,50 @@ test "in a slow camp, a block that gets exactly its need is still dry until its 
   expect outcome.tanks.map(tank => tank.dry_minutes) == [0, 0, 120]
   expect outcome.returned() == 1600
 }
+
+// In each zone, a load meets the need of `first` with a little to spare, and a slot of pumping just
+// meets that of `second`. What's sent on to `second` frees as much in its slot for the zone before,
+// and in the end for `small`. The large tanks are within liters of full all the while.
+test "a small block gets all that any chain of larger ones has to spare" (seed: u32) {
+  var rng = random.new(seed)
+  (zones, people) = (rng.between(1, 5), 10 * rng.between(10, 270))
+  spare = rng.between(1, 30 / zones)
+  var text = """
+    pumping 12:00-{12 + zones}:00
+    source tower head=60 max_flow={F64(people) / 100.0}
+    usage {"1,".repeat(12)}{"0,".repeat(5)}1{",1".repeat(6)}
+    default from=tower length=10 diameter=200 need=36 inlet=1000
+    tankers loads={zones} size={36 * people + spare} at=20:00 rest=zone
+    block small zone=last elevation=20 households=1 people=1 tank=100 road=no
+    default households=100 people={people}
+    """
+
+  var hours = "last=12:00-13:00"
+  for at in 0..zones {
+    tank = (F64(36 * people) + F64(spare) * spread(edit rng, 0.1, 10.0)) / 100.0
+    text += "\nblock first{at} zone=z{at} tank={tank} elevation={if at == zones - 1 { 70 } else { 25 + 5 * at }}"
+    text += "\nblock second{at} zone=z{at} tank={tank} elevation={15 - 3 * at}"
+    hours += " z{at}={12 + at}:00-{min(14 + at, 12 + zones)}:00"
+  }
+
+  outcome = run_camp("{text}\ntimetable t {hours}", :settled, step: 60)
+  expect is_near(outcome.tanks[0].used, zones * spare * 1000, 36)
+}
+
+test "so it does by pipe alone, however large its neighbor is" (seed: u32) {
+  var rng = random.new(seed)
+  people = 10.pow(rng.between(1, 5))
+  spare = spread(edit rng, 0.1, 35.0)
+  text = """
+    pumping 23:00-24:00
+    source tower head=60 max_flow={(F64(35 * people) + spare) / 3600.0}
+    usage 1{",1".repeat(22)},0
+    default from=tower length=10 diameter=1000 zone=z need=35 inlet=10000
+    block small elevation=20 households=1 people=1 tank=100
+    default tank={(F64(35 * people) + spare * spread(edit rng, 0.1, 10.0)) / 100.0}
+    block large elevation=0 households=100 people={people}
+    timetable t z=23:00-24:00
+    """
+
+  expect is_near(run_camp(text, :settled).tanks[0].used, tanks.milliliters(spare), 35)
+}
