@@ -584,8 +584,11 @@ test "the rest is sent on from the first day, and fills tanks over the days" wit
 }
 
 test "a camp with a few liters a day to spare meets every need, and returns them" with scenarios {
-  (options, max_flow, spare) =
-    each(("", "1.389", "1.600"), ("--tries 0 --step 60", "1.3891", "3.040"))
+  (options, max_flow, spare) = each(
+    ("", "1.389", "1.600"),
+    ("--tries 0 --step 60", "1.3891", "3.040"),
+    ("", "1.3889", "0.160"),
+  )
   camp = """
     pumping 06:00-10:00
     source tower head=30 max_flow={max_flow}

@@ -11,6 +11,8 @@ import ./unloading { stays_in_zones }
 pub type Days = Int where 1 <= it <= 366
 pub type StepMinutes = Int where 1 <= it <= 60
 
+const rounding: Milliliters = 10
+
 // What's reported on: the day that repeats in the long run, or the first days from empty tanks.
 pub type Period = settled | first_days(Days)
 
@@ -326,11 +328,11 @@ fn Simulation.run_until_settled(
     stays_in_zones(@camp, plan, all_tanks)
   }
 
-  // A gain that's nothing to a large block may be sent on the next day, and be much to a small one.
-  // So where the rest is sent on, it takes two settled days in a row.
-  var was_settled = false
+  // The last drops show in a report's balance and dry hours, so all but a rough run wait for them.
+  // They don't wait for ever, since a float's last digits can keep a vast camp's tanks wobbling.
+  patience = days_to_settle(all_tanks.size)
   var approach = Approach(all_tanks.size)
-  for _ in 0..max_days_to_settle(all_tanks.size) {
+  for day in 0..10 * patience {
     invariant if stay_dry(@camp, plan, old all_tanks) {
       stay_dry(@camp, plan, all_tanks) and every at, outlet in @camp.network.outlets {
         @camp.network.is_above(outlet)
@@ -345,14 +347,9 @@ fn Simulation.run_until_settled(
     }
 
     liters = @run_day(timetable, plan, steps, edit all_tanks, approach.needs_fine_flows())
-    is_settled = all_tanks.all(tank => has_settled(tank))
-    if is_settled
-        and (was_settled or plan.receivers.is_empty())
-        and not approach.is_trying_a_leap() {
-      return liters
-    }
+    is_exact = not @is_rough and day < patience
+    if not approach.is_trying_a_leap() and is_long_run(all_tanks, is_exact) { return liters }
 
-    was_settled = is_settled
     levels = approach.next_levels(all_tanks)
     for at, edit tank in all_tanks { tank = tank.starting_at(levels[at]) }
     proof unloading.new_counts_stay_in_zones(@camp, plan, all_tanks)
@@ -361,12 +358,21 @@ fn Simulation.run_until_settled(
   fail network.Unsettled {}
 }
 
-// This only stops a run that a bug has made endless. Blocks may fill one after another, and each
-// then takes some days.
-fn max_days_to_settle(block_count: Size) -> Int { 10_000 + 100 * block_count }
+// Blocks may fill one after another, and each then takes a few days.
+fn days_to_settle(block_count: Size) -> Int { 1000 + 10 * block_count }
+
+// A gain that's nothing to a large block may go to a small one in the end, by pipe or by tanker.
+// But fuller tanks never draw more from the pump or return less, so no block can come to use more
+// than it does today by more than all the tanks gained.
+fn is_long_run(all_tanks: [Tank], is_exact: Bool) -> Bool {
+  gained = all_tanks.sum(tank => max(tank.level - tank.opening, 0))
+  all_tanks.all(tank => {
+    has_settled(tank) and gained <= rounding + if is_exact { 0 } else { tank.needed / 1000 }
+  })
+}
 
 // A tenth of the finest share that the ranking sees, and a little for rounding.
-fn slack(tank: Tank) -> Milliliters { tank.needed / 10_000 + 10 }
+fn slack(tank: Tank) -> Milliliters { tank.needed / 10_000 + rounding }
 
 // A tank that began empty gets no slack, since a few drops keep it from being dry until someone
 // draws them.

@@ -714,3 +714,17 @@ test "so it does by pipe alone, however large its neighbor is" (seed: u32) {
 
   expect is_near(run_camp(text, :settled).tanks[0].used, tanks.milliliters(spare), 35)
 }
+
+test "a vast camp settles, though its tanks never stop wobbling by a few drops" {
+  text = """
+    pumping 06:00-09:00,17:00-19:00
+    source n0 head=9000 max_flow=4.376362432
+    block n1 from=n0 zone=z elevation=2155.326958 length=88.140778 diameter=91.875918 need=0.819556 tank=28.395662 inlet=1886.756465 households=1000 people=100000
+    block n2 from=n0 zone=z elevation=8947.840023 length=27.619554 diameter=535.067464 need=12.514218 tank=10.693907 inlet=96.322677 households=1 people=100
+    block n3 from=n2 zone=z elevation=8999.814155 length=178.918063 diameter=3107.980094 need=0.115137 tank=373.877715 inlet=410.218706 households=100000 people=10000
+    timetable t z=06:00-09:00,17:00-19:00
+    tankers rest=zone loads=1 size=100 at=19:00
+    """
+
+  expect run_camp(text, :settled, step: 60) succeeds
+}
