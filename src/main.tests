@@ -715,3 +715,73 @@ test "so it does at the end of a chain of large blocks, and the ranking follows"
     3. all open     144,000.000  144,006.000     0.000  288,006.000           0.000     0.000
     """)
 }
+
+test "a block with no road gets none of what's sent on" with scenarios {
+  lines = """
+    tankers loads=1 size=3000 at=15:00 rest=zone
+    block B elevation=60 people=50 road=no
+    block C elevation=60 people=100
+    """
+
+  expect_report("--tries 0", lines, """
+    150 people in 2 blocks and 1 zone.
+    The pump runs 06:00-08:00, in slots of 60 minutes.
+    Tankers bring up to 1 load of 3,000 L at 15:00.
+    What does not fit is sent on within the zone.
+    Figures are for a day in the long run, once the tanks have settled.
+
+    Timetables, fairest first
+                 Worst block  Worst block  Worst block  Blocks  Whole camp  Loads   Loads
+    Timetable       need met     L/person    dry hours   short    L/person   sent  wanted
+    1. all open         0.0%          0.0         24.0       1        16.0      1       1
+
+    Valve hours
+    Zone  1. all open
+    z     06:00-08:00
+
+    Liters per person and dry hours (* marks the worst served, if it goes short)
+                         Need           1. all open
+    Block  Zone  People   L/p     L/p  dry h  loads
+    B      z         50  24.0     0.0*  24.0      0  source too low
+    C      z        100  24.0    24.0    0.0      1  source too low
+
+    Water balance, in liters over 1 day
+    Timetable    Pumped    Trucked  Returned       Used  Added to tanks  Rounding
+    1. all open   0.000  3,000.000   600.000  2,400.000           0.000     0.000
+    """)
+}
+
+test "a block that the pipes serve fully takes its turn at what's sent on" with scenarios {
+  lines = """
+    tankers loads=1 size=3000 at=15:00 rest=zone
+    block A elevation=0 people=100
+    block C elevation=60 people=100
+    """
+
+  expect_report("--tries 0", lines, """
+    200 people in 2 blocks and 1 zone.
+    The pump runs 06:00-08:00, in slots of 60 minutes.
+    Tankers bring up to 1 load of 3,000 L at 15:00.
+    What does not fit is sent on within the zone.
+    Figures are for a day in the long run, once the tanks have settled.
+
+    Timetables, fairest first
+                 Worst block  Worst block  Worst block  Blocks  Whole camp  Loads   Loads
+    Timetable       need met     L/person    dry hours   short    L/person   sent  wanted
+    1. all open       100.0%         24.0          0.0       0        24.0      1       1
+
+    Valve hours
+    Zone  1. all open
+    z     06:00-08:00
+
+    Liters per person and dry hours (* marks the worst served, if it goes short)
+                         Need           1. all open
+    Block  Zone  People   L/p     L/p  dry h  loads
+    A      z        100  24.0    24.0    0.0      0
+    C      z        100  24.0    24.0    0.0      1  source too low
+
+    Water balance, in liters over 1 day
+    Timetable       Pumped    Trucked  Returned       Used  Added to tanks  Rounding
+    1. all open  1,800.000  3,000.000     0.000  4,800.000           0.000     0.000
+    """)
+}
