@@ -11,12 +11,14 @@ import ./tanks { Milliliters, Tank }
 // how its tanks rise, and `trying` a leap further that way.
 type Stage = ordinary | watching | trying
 
-// `days` have been run in this stage. `safe` has the levels that the latest leap was tried from,
-// and `leaps` has what's still untested of each tank's part in it.
+// `days` have been run in this stage, and `most_filled` is the most tanks that were full on one
+// ordinary day. `safe` has the levels that the latest leap was tried from, and `leaps` has each
+// tank's part in that leap, until it's kept.
 pub type Approach {
   stage: Stage = :ordinary,
   days: Size = 0,
   days_per_stage: Size = fewest_days_per_stage,
+  most_filled: Size = 0,
   safe: List<Milliliters>,
   leaps: List<Milliliters>,
 }
@@ -50,8 +52,7 @@ pub fn Approach.next_levels(edit self, today: [Tank]) -> List<Milliliters> {
 
   @days += 1
   match @stage {
-    :ordinary if @days < ordinary_days => later_levels(today)
-    :ordinary => @go_back()
+    :ordinary => @go_on(today)
     :watching => @watch(today)
     :trying if today.all(tank => tank.level >= tank.opening) => {
       @keep_leap()
@@ -66,6 +67,13 @@ pub fn Approach.next_levels(edit self, today: [Tank]) -> List<Milliliters> {
 }
 
 fn later_levels(today: [Tank]) -> List<Milliliters> { today.map(tank => tank.days_later().level) }
+
+// Blocks that fill one after another need no leaps, so the count of days begins again with each.
+fn Approach.go_on(edit self, today: [Tank]) -> List<Milliliters> {
+  filled = today.count(tank => tank.was_full())
+  if filled > @most_filled { (@most_filled, @days) = (filled, 0) }
+  if @days < ordinary_days { later_levels(today) } else { @go_back() }
+}
 
 fn Approach.go_back(edit self) -> List<Milliliters> {
   (@stage, @days) = (:watching, 0)
@@ -87,7 +95,7 @@ fn Approach.watch(edit self, today: [Tank]) -> List<Milliliters> {
 
 // A tank that gets exactly its need would keep what a leap gave it, and so lose its dry hours. It
 // needs no leap unless it also fills, since only then does its level matter to the others.
-fn may_leap(tank: Tank) -> Bool { tank.dry_minutes == 0 or tank.peak == tank.capacity }
+fn may_leap(tank: Tank) -> Bool { tank.dry_minutes == 0 or tank.was_full() }
 
 // Tanks that leapt too far come down by themselves. At first the others may keep what those hand
 // on, as it shows where the water goes next. Then none may rise, or it could go round for ever.

@@ -10,7 +10,7 @@ pub type Tank {
   pub readonly capacity: Milliliters,
   pub readonly level: Milliliters = 0,
   pub readonly opening: Milliliters = 0,
-  pub readonly peak: Milliliters = 0,
+  peak: Milliliters = 0,
   pub readonly received: Milliliters = 0,
   pub readonly trucked: Milliliters = 0,
   pub readonly left_over: Milliliters = 0,
@@ -34,6 +34,8 @@ pub fn milliliters(liters: F64) -> Milliliters {
 }
 
 pub fn Tank.new(capacity: Milliliters) -> Tank { Tank { capacity } }
+
+pub fn Tank.was_full(self) -> Bool { @peak == @capacity }
 
 // The most that the float valves let in, during a step in which the households want `wanted`.
 pub fn Tank.room(self, wanted: Milliliters) -> Milliliters { @capacity - @level + wanted }
