@@ -1,11 +1,7 @@
 # Notes
 
 ## Open questions
-- **Does a block with `road=no` get any of what's sent on?** The ticket says "the blocks of that
-  zone", and none of its cases has such a block. We pass it over, since `road=no` means that tankers
-  can't reach it, and the report would otherwise count water that nobody can deliver. So a zone may
-  return water while that block goes short. The alternative is to let it take its turn, as if
-  neighbors carried the water in.
+None.
 
 ## Rules that must always hold
 1. Every zone gets piped water in whole time slots, at least one a day, and only while the pump runs.
@@ -20,6 +16,9 @@
 8. Tankers never leave a block with less water than the same timetable gives it without them, beyond
    rounding.
 9. Water is only sent on from a block whose tanks are full, and never leaves its zone.
+10. A sound camp gets its long-run report, however slowly its tanks fill, with or without the search.
+11. The long run is the day that the camp comes to from empty tanks. Each block's water is right to
+    within 0.1% of its own need, beyond rounding, however large its neighbors are.
 
 ## Other rules
 - The worst-served block is the one that gets the smallest share of its own daily need.
@@ -33,7 +32,8 @@
   minutes, then to the next worst block, then to fewer loads sent, and at last to the operator's
   timetables, in their order.
 - A plan begins with what each block uses in the report without the `tankers` line. With
-  `--from-empty` that's its average day, unrounded. A block that's a milliliter short can get a load.
+  `--from-empty` that's its average day, unrounded, so a dry first night counts. A block that's a
+  milliliter short can get a load.
 - Loads go in before that minute's pumping and drawing, on the first day too, and a step is cut there,
   even if none are sent. But cutting a step of pumping changes its flows. Where that would cost any
   block more than 0.01% of its need plus 10 mL, rule 8 wins: that timetable's step stays whole, and
@@ -41,7 +41,8 @@
 - A plan counts its loads in full, and isn't made again if some of their water is sent on or returned.
 - With `rest=zone`, every block first takes what fits of its own loads. The rest is added up for each
   zone, and goes at once to that zone's blocks that have a road, in the order of their shares as the
-  plan ends. Each takes all that fits, and only what's still left is returned.
+  plan ends. Each takes all that fits, and only what's still left is returned. A block with `road=no`
+  gets none, even if it goes short while its zone returns water.
 - What's sent on isn't a load. So a block that the pipes serve fully takes its turn too, and may then
   draw less from the pipes.
 - The search's trials put loads in as a 30-minute step begins. What it offers is run again in full.

@@ -29,14 +29,31 @@ fairer one, which it calls `best found`. That may not be the best there is.
 
 | Option | What it does |
 |-|-|
-| `--from-empty N` | Reports on the first N days from empty tanks. Without it, the report is for the day that repeats in the long run, which large tanks can take weeks to reach. |
+| `--from-empty N` | Reports on the first N days from empty tanks. Without it, the report is for the day that repeats in the long run, which can be months or years away. |
 | `--tries N` | Has the search try N timetables (1,000). With 0 there's no search. |
-| `--step N` | Solves the flows every N minutes (5). |
+| `--step N` | Solves the flows every N minutes (5). The step moves the figures: see below. |
 
 A camp of 240 blocks takes about 15 seconds on four cores, and under one with `--tries 0`. With
 tankers it takes two to four times as long. The exit code is 1 for a mistake in the camp's file, 2
 for a wrong option or a file that can't be read, 3 if the report couldn't be written, and 4 if the
 simulation didn't settle on an answer or its water didn't balance.
+
+### Before you choose a timetable
+
+**Check its first weeks.** The long run can be months or years away, and the report doesn't say how
+far. A high block may get nothing until the large tanks below it have filled, by a few liters a day.
+In one camp of 240 blocks, the hours of `best found` give the worst block 16.3% in the long run, and
+0.0% over the first 30 days. Copy the valve hours that you chose into a `timetable` line of the
+camp's file, and run it from empty tanks:
+
+    tmp/fair-hours examples/hillside.camp --from-empty 30 --tries 0
+
+That gives the average of those days. Any loads are planned afresh for them, and a dry first night
+counts, so they may not be the long run's loads.
+
+**Check a close ranking with `--step 1`.** Flows are held steady through each step, so its length
+moves the figures, and even the usual 5 minutes can. Under `all open`, the hillside camp's worst
+block gets 27.1% with `--step 5`, and 21.6% with `--step 60`.
 
 ## The camp's file
 
@@ -114,7 +131,7 @@ Reading the file and the options is only tested, and so is that a sound camp get
 | **Pressure.** A block gets piped water only while the head at the end of its pipe is above its inlets. So it gets none if its inlets, or ground on the way, are at or above the source's head. | How much head is lost to friction, and so whether a lower block has enough left. That the pump keeps to its `max_flow`. |
 | **Tanks.** Every milliliter that a block began with or was brought is used, still stored, sent on or returned. Its tanks never hold more than their size, or less than nothing. | |
 | **Need.** Each block asks for exactly its need each day, and never uses more. It goes short only when its tanks are empty, and that time always counts as dry. | How the need is spread over the hours. That no other time is wrongly counted as dry. |
-| **The days reported.** With `--from-empty`, every tank begins empty. | That the long-run day is the one that the camp comes to. In rare camps it isn't, and a small block beside a far larger one is shown with too little: see REVIEWS.md. |
+| **The days reported.** With `--from-empty`, every tank begins empty. | That the long-run day is the one that the camp comes to from empty tanks, to within 0.1% of each block's need. |
 | **Loads.** No more are sent than there are. None goes to a block with no road, or to one that the pipes serve fully. (With `--from-empty` few blocks are served fully, since a dry first night counts.) Each block is brought exactly its planned loads each day. | The time of day at which they go in. That tankers leave no block with less water. |
 | **Planning the loads.** A block only gets a load that it can take, and none is kept back while a block can take it. | Which block goes first when the loads run out, and then how many are wanted. |
 | **Sending on.** Water is only sent on or returned from full tanks. It's only sent on with `rest=zone`, only to blocks with a road, and never out of its zone. | |
@@ -133,7 +150,8 @@ run follows that very plan and order, and so that it sends any load, or sends an
   report. What's pumped is the sum of the flows that the solver sends to the blocks, so this catches
   water that's lost or added at a tank, but not a wrong flow.
 - A day is only reported as the long run if every block ends it with the water that it began with, to
-  within 0.01% of its daily need plus 10 mL.
+  within 0.01% of its daily need plus 10 mL. And all that the tanks still gain that day, added up, is at
+  most 0.1% of the smallest block's need plus 10 mL.
 - Flows are used only once each pipe and inlet agrees with its friction law.
 - A timetable of yours is refused unless it gives every zone whole slots while the pump runs, and a
   camp is refused if a name is used twice. That invisible characters can't disguise one is only tested.
@@ -148,12 +166,18 @@ These are the main tests of what isn't proved:
   day until the days repeat. It has up to five blocks that share pipes, with rises and a limited
   pump, and goes in steps of an hour. It's run with loads too, and with the rest sent on. Volumes
   agree to 0.05% of a block's need.
-- Plans are compared with a model that looks at every block for every load and every turn.
+- Random camps whose water only just meets their need have to get a long run, and use all the water
+  that they can. A small block has to get all that its large neighbors have to spare, whether that
+  comes by pipe or down a chain of zones.
+ a model that looks at every block for every load and every turn.
 - Random camps are run with and without tankers, and no block may lose more than 0.02% of its need.
 - A second model goes a minute at a time, for the first day of blocks that have their own pipes.
 - Printed reports are read back. Each column's valve hours are run again, and have to give that
   column's figures and water balance. Reports with tankers are compared with the owner's cases.
 - Camps with numbers at the ends of their ranges have to settle and balance, and so does one of 240
   blocks. A camp has to give the same answer at any height above the sea.
+
+One gap is known. A camp with kilometers between its highest and lowest blocks, and with only a few
+liters in millions to spare, can still fail to settle, since its flows can't be solved that finely.
 
 None of it has been compared with measurements from a real network.

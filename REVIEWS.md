@@ -1,5 +1,8 @@
 # Reviews
 
+Bugs 1 to 3 below have since been mended. The owner has answered points 1, 2, 3, 5 and 7, as README.md
+and NOTES.md now say.
+
 ## 2027-01-08, at 079db34
 
 One bug, which takes an unlucky camp. Nothing was found against the rules in SPEC.md or the ticket.
