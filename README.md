@@ -177,7 +177,9 @@ These are the main tests of what isn't proved:
 - Camps with numbers at the ends of their ranges have to settle and balance, and so does one of 240
   blocks. A camp has to give the same answer at any height above the sea.
 
-One gap is known. A camp with kilometers between its highest and lowest blocks, and with only a few
-liters in millions to spare, can still fail to settle, since its flows can't be solved that finely.
-
 None of it has been compared with measurements from a real network.
+
+### The known gap
+
+A camp with kilometers between its highest and lowest blocks, and with only a few liters in millions
+to spare, can still fail to settle, since its flows can't be solved that finely.
