@@ -785,3 +785,258 @@ test "a block that the pipes serve fully takes its turn at what's sent on" with 
     1. all open  1,800.000  3,000.000     0.000  4,800.000           0.000     0.000
     """)
 }
+
+test "turns go through the pumping hours as they're written, even past midnight" with scenarios {
+  camp = """
+    pumping 23:00-01:00,12:00-13:00 slot=30
+    source S head=50 max_flow=0.5
+    usage 1,1,1,1,1,1,1,1,1,1,1,1,1,1,1,1,1,1,1,1,1,1,1,1
+    default from=S length=10 diameter=100 households=10 tank=1000 need=24 zone=z
+    block L zone=low elevation=0 people=200
+    block H zone=high elevation=20 people=100
+    """
+
+  expect_printed("--tries 0", camp, """
+    300 people in 2 blocks and 2 zones.
+    The pump runs 23:00-01:00,12:00-13:00, in slots of 30 minutes.
+    Figures are for a day in the long run, once the tanks have settled.
+
+    Timetables, fairest first
+                      Worst block  Worst block  Worst block  Blocks  Whole camp
+    Timetable            need met     L/person    dry hours   short    L/person
+    1. turns by need        75.0%         18.0          6.0       2        18.0
+    2. equal turns          56.2%         13.5         10.5       1        17.0
+    3. all open             25.0%          6.0         18.0       1        18.0
+
+    Valve hours
+    Zone  1. turns by need  2. equal turns           3. all open
+    low   23:00-01:00       23:00-00:30              23:00-01:00,12:00-13:00
+    high  12:00-13:00       00:30-01:00,12:00-13:00  23:00-01:00,12:00-13:00
+
+    Liters per person and dry hours (* marks the worst served, if it goes short)
+                         Need  1. turns by need  2. equal turns    3. all open
+    Block  Zone  People   L/p        L/p  dry h      L/p  dry h     L/p  dry h
+    L      low      200  24.0       18.0*   6.0     13.5*  10.5    24.0    0.0
+    H      high     100  24.0       18.0*   6.0     24.0    0.0     6.0*  18.0
+
+    Water balance, in liters over 1 day
+    Timetable            Pumped       Used  Added to tanks  Rounding
+    1. turns by need  5,400.000  5,400.000           0.000     0.000
+    2. equal turns    5,100.000  5,100.000           0.000     0.000
+    3. all open       5,400.000  5,400.000           0.000     0.000
+    """)
+}
+
+test "a rise, a high inlet and a lack of tanks each leave a block short" with scenarios {
+  lines = """
+    junction ridge elevation=50
+    block behind from=ridge elevation=0 people=50
+    block roof elevation=48 height=2 people=50
+    block taps elevation=0 tank=0 people=100
+    block tanks from=taps elevation=0 people=50
+    """
+
+  expect_report("--tries 0", lines, """
+    250 people in 4 blocks and 1 zone.
+    The pump runs 06:00-08:00, in slots of 60 minutes.
+    Figures are for a day in the long run, once the tanks have settled.
+
+    Timetables, fairest first
+                 Worst block  Worst block  Worst block  Blocks  Whole camp
+    Timetable       need met     L/person    dry hours   short    L/person
+    1. all open         0.0%          0.0         24.0       3         5.6
+
+    Valve hours
+    Zone  1. all open
+    z     06:00-08:00
+
+    Liters per person and dry hours (* marks the worst served, if it goes short)
+                          Need    1. all open
+    Block   Zone  People   L/p     L/p  dry h
+    behind  z         50  24.0     0.0*  24.0  source too low
+    roof    z         50  24.0     0.0*  24.0  source too low
+    taps    z        100  24.0     2.0   22.0
+    tanks   z         50  24.0    24.0    0.0
+
+    Water balance, in liters over 1 day
+    Timetable       Pumped       Used  Added to tanks  Rounding
+    1. all open  1,400.000  1,400.000           0.000     0.000
+    """)
+}
+
+test "zones share slots when there are more zones than slots" with scenarios {
+  lines = """
+    block A zone=a elevation=0 people=50
+    block B zone=b elevation=15 people=50
+    block C zone=c elevation=30 people=100
+    """
+
+  expect_report("--tries 0", lines, """
+    200 people in 3 blocks and 3 zones.
+    The pump runs 06:00-08:00, in slots of 60 minutes.
+    Figures are for a day in the long run, once the tanks have settled.
+
+    Timetables, fairest first
+                    Worst block  Worst block  Worst block  Blocks  Whole camp
+    Timetable          need met     L/person    dry hours   short    L/person
+    1. all open           50.0%         12.0         12.0       1        18.0
+    2. equal turns        50.0%         12.0         12.0       2        18.0
+
+    Valve hours
+    Zone  1. all open  2. equal turns
+    a     06:00-08:00  06:00-07:00
+    b     06:00-08:00  06:00-07:00
+    c     06:00-08:00  07:00-08:00
+
+    Liters per person and dry hours (* marks the worst served, if it goes short)
+                         Need    1. all open  2. equal turns
+    Block  Zone  People   L/p     L/p  dry h      L/p  dry h
+    A      a         50  24.0    24.0    0.0     24.0    0.0
+    B      b         50  24.0    24.0    0.0     12.0*  12.0
+    C      c        100  24.0    12.0*  12.0     18.0    6.0
+
+    Water balance, in liters over 1 day
+    Timetable          Pumped       Used  Added to tanks  Rounding
+    1. all open     3,600.000  3,600.000           0.000     0.000
+    2. equal turns  3,600.000  3,600.000           0.000     0.000
+    """)
+}
+
+test "the search finds the one fairest timetable" with scenarios {
+  camp = """
+    pumping 06:00-08:00,18:00-19:00
+    source S head=50 max_flow=0.5
+    usage 1,1,1,1,1,1,1,1,1,1,1,1,1,1,1,1,1,1,1,1,1,1,1,1
+    default from=S length=10 diameter=100 households=10 tank=1000 need=24 zone=z
+    block L zone=low elevation=0 people=100 tank=150
+    block H zone=high elevation=20 people=200
+    """
+
+  expect_printed("", camp, """
+    300 people in 2 blocks and 2 zones.
+    The pump runs 06:00-08:00,18:00-19:00, in slots of 60 minutes.
+    Figures are for a day in the long run, once the tanks have settled.
+
+    Timetables, fairest first
+                      Worst block  Worst block  Worst block  Blocks  Whole camp
+    Timetable            need met     L/person    dry hours   short    L/person
+    1. best found           70.8%         17.0          7.0       2        18.0
+    2. turns by need        66.6%         16.0          8.0       2        17.3
+    3. all open             62.5%         15.0          9.0       1        18.0
+    4. equal turns          37.5%          9.0         15.0       2        11.7
+
+    Valve hours
+    Zone  1. best found            2. turns by need         3. all open              4. equal turns
+    low   06:00-08:00              06:00-07:00              06:00-08:00,18:00-19:00  06:00-08:00
+    high  06:00-08:00,18:00-19:00  07:00-08:00,18:00-19:00  06:00-08:00,18:00-19:00  18:00-19:00
+
+    Liters per person and dry hours (* marks the worst served, if it goes short)
+                         Need  1. best found  2. turns by need    3. all open  4. equal turns
+    Block  Zone  People   L/p     L/p  dry h        L/p  dry h     L/p  dry h      L/p  dry h
+    L      low      100  24.0    17.0*   7.0       16.0*   8.0    24.0    0.0     17.0    7.0
+    H      high     200  24.0    18.5    5.5       18.0    6.0    15.0*   9.0      9.0*  15.0
+
+    Water balance, in liters over 1 day
+    Timetable            Pumped       Used  Added to tanks  Rounding
+    1. best found     5,400.000  5,400.000           0.000     0.000
+    2. turns by need  5,200.000  5,200.000           0.000     0.000
+    3. all open       5,400.000  5,400.000           0.000     0.000
+    4. equal turns    3,500.000  3,500.000           0.000     0.000
+    """)
+}
+
+test "loads that come partway through a step of pumping cut it in two" with scenarios {
+  lines = """
+    block A elevation=0 people=200 tank=100
+    block B elevation=60 people=50
+    tankers loads=2 size=600 at=06:30
+    """
+
+  expect_report("--tries 0 --step 60 --from-empty 1", lines, """
+    250 people in 2 blocks and 1 zone.
+    The pump runs 06:00-08:00, in slots of 60 minutes.
+    Tankers bring up to 2 loads of 600 L at 06:30.
+    Figures are for an average day in the first 1 day from empty tanks.
+
+    Timetables, fairest first
+                 Worst block  Worst block  Worst block  Blocks  Whole camp  Loads   Loads
+    Timetable       need met     L/person    dry hours   short    L/person   sent  wanted
+    1. all open        29.1%          7.0         17.0       2         8.0      2       4
+
+    Valve hours
+    Zone  1. all open
+    z     06:00-08:00
+
+    Liters per person and dry hours (* marks the worst served, if it goes short)
+                         Need           1. all open
+    Block  Zone  People   L/p     L/p  dry h  loads
+    A      z        200  24.0     7.0*  17.0      1
+    B      z         50  24.0    12.0   12.5      1  source too low
+
+    Water balance, in liters over 1 day
+    Timetable       Pumped    Trucked  Returned       Used  Added to tanks  Rounding
+    1. all open  1,200.000  1,200.000   400.000  2,000.000           0.000     0.000
+    """)
+}
+
+test "a step stays whole if cutting it for the loads would cost a block water" with scenarios {
+  camp = """
+    pumping 06:00-07:00
+    source S head=50 max_flow=0.5
+    usage 1,1,1,1,1,1,1,1,1,1,1,1,1,1,1,1,1,1,1,1,1,1,1,1
+    default from=S length=10 diameter=100 households=10 tank=1000 need=24 zone=z
+    block low elevation=0 people=50 tank=130 road=no
+    block taps elevation=20 people=100 tank=0
+    block far elevation=60 people=100
+    tankers loads=1 size=2000 at=06:30
+    """
+
+  expect_printed("--tries 0 --step 60 --from-empty 1", camp, """
+    250 people in 3 blocks and 1 zone.
+    The pump runs 06:00-07:00, in slots of 60 minutes.
+    Tankers bring up to 1 load of 2,000 L at 06:30.
+    Figures are for an average day in the first 1 day from empty tanks.
+
+    Timetables, fairest first
+                 Worst block  Worst block  Worst block  Blocks  Whole camp  Loads   Loads
+    Timetable       need met     L/person    dry hours   short    L/person   sent  wanted
+    1. all open         4.1%          1.0         23.0       3        11.2      1       2
+
+    Valve hours
+    Zone  1. all open
+    z     06:00-07:00
+
+    Liters per person and dry hours (* marks the worst served, if it goes short)
+                         Need           1. all open
+    Block  Zone  People   L/p     L/p  dry h  loads
+    low    z         50  24.0    18.0    6.0      0
+    taps   z        100  24.0     1.0*  23.0      0
+    far    z        100  24.0    18.0    6.0      1  source too low
+
+    Water balance, in liters over 1 day
+    Timetable       Pumped    Trucked  Returned       Used  Added to tanks  Rounding
+    1. all open  1,450.000  2,000.000     0.000  2,800.000         650.000     0.000
+    """)
+}
+
+test "a timetable with half a slot is refused" with scenarios {
+  lines = """
+    block L zone=low elevation=0 people=50
+    block H zone=high elevation=20 people=100
+    timetable mine low=06:00-06:30 high=07:00-08:00
+    """
+
+  with_tool(() => {
+    expect run_command("-", input: "{small_pump}\n{lines}\n") == CommandResult {
+      exit_code: 1,
+      stderr: "fair-hours: line 7: 06:00-06:30 isn't made of whole 60-minute slots\n",
+    }
+  })
+}
+
+test "a step that's too long is refused" with scenarios {
+  with_tool(() => {
+    expect run_command("- --step 61", input: "{small_pump}\nblock A elevation=0 people=50\n")
+      == CommandResult { exit_code: 2, stderr: "fair-hours: --step must be 1 to 60 (see --help)\n" }
+  })
+}
