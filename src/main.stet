@@ -5,7 +5,8 @@ import ./camps
 import ./comparison
 import ./network
 import ./report
-import ./simulation { Days, Period, Simulation, StepMinutes }
+import ./simulation { Days, Period, Simulation }
+import ./steps { StepMinutes }
 
 type Tries = Int where 0 <= it <= 1_000_000
 

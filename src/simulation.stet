@@ -1,15 +1,15 @@
 // Steps a camp through some days under one timetable.
 import ./camps { Camp, Rest }
-import ./clock { Minute, minutes_per_day }
+import ./clock { minutes_per_day }
 import ./long_run { Approach }
 import ./network { Flows }
 import ./plans { Plan }
+import ./steps { Step, StepMinutes, are_a_day_in, are_cut_at, steps_of_day }
 import ./tanks { Milliliters, Supply, Tank }
 import ./timetables { Timetable }
 import ./unloading { stays_in_zones }
 
 pub type Days = Int where 1 <= it <= 366
-pub type StepMinutes = Int where 1 <= it <= 60
 
 const rounding: Milliliters = 10
 
@@ -24,40 +24,6 @@ pub fn Outcome.returned(self) -> Int { @tanks.sum(tank => tank.left_over - tank.
 
 // More water appeared or vanished in a run than rounding can explain. Only a bug can cause this.
 pub data Unbalanced {}
-
-// The minutes `start..end` of a day, which have one set of flows. `slot` is none while the pump is
-// off.
-data Step { start: Minute, end: Size, slot: Size?, wanted: List<Milliliters> }
-
-// A step lies wholly in its slot, or wholly outside the pumping hours. It has what each block wants
-// in those minutes.
-spec fn Step.is_in(self, camp: Camp) -> Bool {
-  @start < @end <= minutes_per_day
-    and every minute in @start..@end { camp.slots.at(minute) == @slot }
-    and @wanted.size == camp.blocks.size
-    and every at, block in camp.blocks {
-      @wanted[at]
-        == camp.usage.wanted_before(block.daily_need, @end)
-          - camp.usage.wanted_before(block.daily_need, @start)
-    }
-}
-
-// Each step begins where the last one ended, from midnight until `end`.
-spec fn are_unbroken_until(steps: [Step], end: Int) -> Bool {
-  end == (steps.last()?.end else 0) and every at, step in steps {
-    step.start == if at == 0 { 0 } else { steps[at - 1].end }
-  }
-}
-
-spec fn are_cut_at(minute: Int, steps: [Step]) -> Bool {
-  every step in steps { not (step.start < minute < step.end) }
-}
-
-spec fn are_a_day_in(camp: Camp, steps: [Step]) -> Bool {
-  steps.size <= minutes_per_day
-    and are_unbroken_until(steps, minutes_per_day)
-    and every step in steps { step.is_in(camp) }
-}
 
 // What all runs on one camp have in common. `steps` take no account of tankers. If those unload
 // partway through one, `cut_steps` are the same with that one cut in two.
@@ -84,10 +50,10 @@ pub fn Simulation.new(take camp: Camp, period: Period, step_minutes: StepMinutes
     are_cut_at(tankers.at, result.cut_steps else result.steps)
   }
 
-  steps = steps_of_day(camp, step_minutes, cut: 0)
+  steps = steps_of_day(camp, step_minutes)
   var cut_steps: List<Step>? = none
   if camp.tankers is some(tankers) and steps.any(step => step.start < tankers.at < step.end) {
-    cut_steps = steps_of_day(camp, step_minutes, tankers.at)
+    cut_steps = steps_of_day(camp, step_minutes, cut: tankers.at)
   }
 
   Simulation { camp, period, steps, cut_steps, is_rough: false }
@@ -98,38 +64,8 @@ pub fn Simulation.new(take camp: Camp, period: Period, step_minutes: StepMinutes
 pub fn Simulation.rough(take camp: Camp, period: Period, step_minutes: StepMinutes) -> Simulation {
   claim identical(result.camp, old camp) and result.period == period
 
-  steps = steps_of_day(camp, step_minutes, cut: 0)
+  steps = steps_of_day(camp, step_minutes)
   Simulation { camp, period, steps, cut_steps: none, is_rough: true }
-}
-
-fn steps_of_day(camp: Camp, step_minutes: StepMinutes, cut: Minute) -> List<Step> {
-  claim are_a_day_in(camp, result) and are_cut_at(cut, result)
-
-  var steps = List<Step>(), start = 0
-  for end in 1..minutes_per_day + 1 {
-    invariant start < end and every step in steps { step.is_in(camp) }
-    invariant are_unbroken_until(steps, start)
-      and (end <= minutes_per_day or start == minutes_per_day)
-    invariant are_cut_at(cut, steps) and not (start < cut < end)
-    invariant every minute in start..min(end, minutes_per_day) {
-      camp.slots.at(minute) == camp.slots.at(start)
-    }
-
-    // A step is cut short where a slot begins or ends, and at `cut`.
-    slot = camp.slots.at(start)
-    if Minute.of(end) is some(next)
-        and next % step_minutes != 0
-        and next != cut
-        and camp.slots.at(next) == slot {
-      continue
-    }
-
-    wanted = camp.blocks.map(block => camp.usage.wanted(block.daily_need, start, end))
-    steps.push(Step { start, end, slot, wanted })
-    start = end
-  }
-
-  steps
 }
 
 // Each tank is its own block's. On each of the days it has been asked for that block's whole need,
