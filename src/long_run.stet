@@ -3,6 +3,7 @@
 // A fuller tank never takes pressure from another, or any of what's sent on. So from empty tanks,
 // no tank ever ends a day with less than it began with. A day on which one does has been put too
 // far ahead, and a day on which none does is safe to go on from.
+import ./runs { Solves }
 import ./tanks { Milliliters, Tank }
 
 // Most camps settle in the `ordinary` days, where a tank only skips ahead until it's full. But full
@@ -33,8 +34,10 @@ pub fn Approach.new(block_count: Size) -> Approach {
 }
 
 // The solver's slack can make a tank seem to gain or lose some milliliters a day, which may be all
-// that a slow camp has to spare. So that starts again from empty tanks, with finer flows.
-pub fn Approach.needs_fine_flows(self) -> Bool { @stage is not :ordinary }
+// that a slow camp has to spare. So that starts again from empty tanks, and solves twice.
+pub fn Approach.solves(self) -> Solves {
+  if @stage is :ordinary { :once } else { :twice }
+}
 
 // Until a leap is kept, the tanks may hold water that the camp would never have.
 pub fn Approach.is_trying_a_leap(self) -> Bool { @stage is :trying }

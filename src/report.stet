@@ -3,6 +3,7 @@ import unicode { Align }
 import ./camps { Block, Camp }
 import ./clock
 import ./ranking { Service }
+import ./runs
 import ./simulation { Outcome, Period }
 import ./tanks { Tank }
 
@@ -12,7 +13,7 @@ type Liters = Decimal(3)
 pub fn text(camp: Camp, period: Period, ranked: [Outcome]) -> Text {
   proved require every outcome in ranked {
     camp.can_use(outcome.timetable)
-      and simulation.are_books_for(camp, outcome.plan, period.days(), outcome.tanks)
+      and runs.are_books_for(camp, outcome.plan, period.days(), outcome.tanks)
   }
 
   [

@@ -2,10 +2,11 @@
 import ./camps { Camp, Rest }
 import ./clock { minutes_per_day }
 import ./long_run { Approach }
-import ./network { Flows }
+import ./network
 import ./plans { Plan }
+import ./runs { Run, are_books_for, stay_dry }
 import ./steps { Step, StepMinutes, are_a_day_in, are_cut_at, steps_of_day }
-import ./tanks { Milliliters, Supply, Tank }
+import ./tanks { Milliliters, Tank }
 import ./timetables { Timetable }
 import ./unloading { stays_in_zones }
 
@@ -66,30 +67,6 @@ pub fn Simulation.rough(take camp: Camp, period: Period, step_minutes: StepMinut
 
   steps = steps_of_day(camp, step_minutes)
   Simulation { camp, period, steps, cut_steps: none, is_rough: true }
-}
-
-// Each tank is its own block's. On each of the days it has been asked for that block's whole need,
-// and has been brought its loads.
-pub spec fn are_books_for(camp: Camp, plan: Plan, days: Int, all_tanks: [Tank]) -> Bool {
-  all_tanks.size == camp.blocks.size
-    and plan.loads.size == camp.blocks.size
-    and every at, block in camp.blocks {
-      all_tanks[at].capacity == block.capacity
-        and all_tanks[at].needed == days * block.daily_need
-        and all_tanks[at].trucked == days * plan.volume(camp, at)
-    }
-}
-
-// No block that's out of the source's reach has had a drop, except from its own loads or as one of
-// the plan's receivers.
-pub spec fn stay_dry(camp: Camp, plan: Plan, all_tanks: [Tank]) -> Bool {
-  all_tanks.size == camp.blocks.size and every at, tank in all_tanks {
-    camp.network.is_above(camp.network.outlets[at])
-      or (tank.received == 0
-        and (plan.volume(camp, at) > 0
-          or plan.receivers.has(at)
-          or tank.opening + tank.trucked + tank.from_neighbors == 0))
-  }
 }
 
 // The tank ends a day with what it began with, to within a ten-thousandth of its need and 10 mL.
@@ -157,8 +134,8 @@ pub fn Simulation.run(self, timetable: Timetable) -> Outcome {
 
   // Tanks only receive piped water in `run_step`, whose claims say when, and only under this
   // timetable.
-  claim never uses Tank.step except [Simulation.run_step]
-  claim before Simulation.run_step(timetable: used) { used == timetable }
+  claim never uses Tank.step except [Run.run_step]
+  claim before Run.run_step(run, _, _, _) { run.timetable == timetable }
 
   piped = @run_without_tankers(timetable)
   tankers = @camp.tankers else return piped
@@ -166,60 +143,61 @@ pub fn Simulation.run(self, timetable: Timetable) -> Outcome {
   if @cut_steps is some(cut) {
     // Loads only ever leave more pressure for others, but a cut changes how a float valve's flow is
     // spread. If that costs a block water, the step stays whole, and the loads go in as it begins.
-    trucked = @run_plan(timetable, plan, cut, @empty_tanks())
+    trucked = @finish(Run(@camp, timetable, plan, cut))
     if is_none_worse_off(piped, trucked) { return trucked }
   }
 
-  goes_on = @is_rough and @period is :settled
-  start = if goes_on { piped.tanks.map(tank => tank.days_later()) } else { @empty_tanks() }
-  @run_plan(timetable, plan, @steps, start)
+  var run = Run(@camp, timetable, plan, @steps)
+  if @is_rough and @period is :settled {
+    run.restart_at(piped.tanks.map(tank => tank.days_later().level))
+  }
+
+  @finish(run)
 }
 
 fn Simulation.run_without_tankers(self, timetable: Timetable) -> Outcome {
   proved require @camp.can_use(timetable)
 
-  @run_plan(timetable, Plan.empty(@camp.blocks.size), @steps, @empty_tanks())
+  no_loads = Plan.empty(@camp.blocks.size)
+  @finish(Run(@camp, timetable, no_loads, @steps))
 }
-
-fn Simulation.empty_tanks(self) -> List<Tank> { @camp.blocks.map(block => Tank(block.capacity)) }
 
 fn is_none_worse_off(before: Outcome, after: Outcome) -> Bool {
   every at, tank in before.tanks { after.tanks[at].used >= tank.used - slack(tank) }
 }
 
-fn Simulation.run_plan(
-  self,
-  timetable: Timetable,
-  plan: Plan,
-  steps: [Step],
-  take all_tanks: List<Tank>,
-) -> Outcome {
-  proved require @camp.can_use(timetable) and are_a_day_in(@camp, steps)
-  proved require are_books_for(@camp, plan, 0, all_tanks) and stay_dry(@camp, plan, all_tanks)
-  proved require stays_in_zones(@camp, plan, all_tanks)
-  proved require @period is :settled or every tank in all_tanks { tank.opening == 0 }
-  claim if succeeds { result.timetable == timetable and result.plan == plan }
+// Takes a run that has just begun through the period that's reported on.
+fn Simulation.finish(self, take run: Run) -> Outcome {
+  proved require identical(run.camp, @camp) and run.has_counted(0)
+  proved require @period is :settled or every tank in run.tanks { tank.opening == 0 }
   claim if succeeds {
-    are_books_for(@camp, plan, @period.days(), result.tanks) and stay_dry(@camp, plan, result.tanks)
+    result.timetable == (old run).timetable and result.plan == (old run).plan
+  }
+
+  claim if succeeds {
+    are_books_for(@camp, result.plan, @period.days(), result.tanks)
+  }
+
+  claim if succeeds {
+    stay_dry(@camp, result.plan, result.tanks) and stays_in_zones(@camp, result.plan, result.tanks)
   }
 
   claim if succeeds { @has_own_water(result.tanks) and @is_balanced(result) }
   claim if succeeds and @period is :settled { has_no_more_to_come(result.tanks) }
-  claim if succeeds { stays_in_zones(@camp, plan, result.tanks) }
 
   liters = match @period {
-    :settled => @run_until_settled(timetable, plan, steps, edit all_tanks)
-    :first_days(days) => @run_days(timetable, plan, steps, edit all_tanks, days)
+    :settled => @run_until_settled(edit run)
+    :first_days(days) => run.run_days(days)
   }
 
   pumped = tanks.milliliters(liters)
-  @check_balance(steps, pumped, all_tanks.sum(tank => tank.received))
-  prove every tank in all_tanks {
+  @check_balance(run.steps, pumped, run.tanks.sum(tank => tank.received))
+  prove every tank in run.tanks {
     tank.received
       == tank.used + tank.left_over + tank.level - tank.opening - tank.trucked - tank.from_neighbors
   }
 
-  Outcome { timetable, plan, tanks: all_tanks, pumped }
+  Outcome { timetable: run.timetable, plan: run.plan, tanks: run.tanks, pumped }
 }
 
 // The outcome is what a run of its own timetable gives.
@@ -245,50 +223,28 @@ fn Simulation.check_balance(self, steps: [Step], pumped: Milliliters, received: 
 }
 
 // Leaves the last day's counts in the tanks, and returns its liters.
-fn Simulation.run_until_settled(
-  self,
-  timetable: Timetable,
-  plan: Plan,
-  steps: [Step],
-  edit all_tanks: [Tank],
-) -> F64 {
-  proved require @camp.can_use(timetable) and are_a_day_in(@camp, steps)
-  proved require are_books_for(@camp, plan, 0, all_tanks)
-  claim if succeeds { are_books_for(@camp, plan, 1, all_tanks) }
+fn Simulation.run_until_settled(self, edit run: Run) -> F64 {
+  proved require run.has_counted(0)
+  claim if succeeds { run.has_counted(1) }
   claim if succeeds {
-    has_no_more_to_come(all_tanks) and every tank in all_tanks { ends_as_it_began(tank) }
-  }
-
-  claim if stay_dry(@camp, plan, old all_tanks) { stay_dry(@camp, plan, all_tanks) }
-  claim if succeeds and stays_in_zones(@camp, plan, old all_tanks) {
-    stays_in_zones(@camp, plan, all_tanks)
+    has_no_more_to_come(run.tanks) and every tank in run.tanks { ends_as_it_began(tank) }
   }
 
   // The last drops show in a report's balance and dry hours, so all but a rough run wait for them.
   // They don't wait for ever, since a float's last digits can keep a vast camp's tanks wobbling.
-  patience = days_to_settle(all_tanks.size)
-  var approach = Approach(all_tanks.size)
+  patience = days_to_settle(run.tanks.size)
+  var approach = Approach(run.tanks.size)
   for day in 0..10 * patience {
-    invariant if stay_dry(@camp, plan, old all_tanks) {
-      stay_dry(@camp, plan, all_tanks) and every at, outlet in @camp.network.outlets {
-        @camp.network.is_above(outlet)
-          or plan.volume(@camp, at) > 0
-          or plan.receivers.has(at)
-          or approach.leaves_empty(at)
-      }
+    invariant run.has_counted(0)
+    invariant every at in 0..run.tanks.size {
+      if run.is_cut_off(at) { approach.leaves_empty(at) }
     }
 
-    invariant if stays_in_zones(@camp, plan, old all_tanks) {
-      stays_in_zones(@camp, plan, all_tanks)
-    }
-
-    liters = @run_day(timetable, plan, steps, edit all_tanks, approach.needs_fine_flows())
+    liters = run.run_day(approach.solves())
     is_exact = not @is_rough and day < patience
-    if not approach.is_trying_a_leap() and is_long_run(all_tanks, is_exact) { return liters }
+    if not approach.is_trying_a_leap() and is_long_run(run.tanks, is_exact) { return liters }
 
-    levels = approach.next_levels(all_tanks)
-    for at, edit tank in all_tanks { tank = tank.starting_at(levels[at]) }
-    proof unloading.new_counts_stay_in_zones(@camp, plan, all_tanks)
+    run.restart_at(approach.next_levels(run.tanks))
   }
 
   fail network.Unsettled {}
@@ -315,179 +271,4 @@ fn slack(tank: Tank) -> Milliliters { tank.needed / 10_000 + rounding }
 fn has_settled(tank: Tank) -> Bool {
   if tank.opening == 0 and tank.level > 0 { return false }
   (tank.days_later().level - tank.opening).abs() <= slack(tank)
-}
-
-fn Simulation.run_days(
-  self,
-  timetable: Timetable,
-  plan: Plan,
-  steps: [Step],
-  edit all_tanks: [Tank],
-  days: Days,
-) -> F64 {
-  proved require @camp.can_use(timetable) and are_a_day_in(@camp, steps)
-  proved require are_books_for(@camp, plan, 0, all_tanks)
-  claim if succeeds { are_books_for(@camp, plan, days, all_tanks) }
-  claim if succeeds {
-    every at, tank in old all_tanks { all_tanks[at].opening == tank.opening }
-  }
-
-  claim if stay_dry(@camp, plan, old all_tanks) { stay_dry(@camp, plan, all_tanks) }
-  claim if succeeds and stays_in_zones(@camp, plan, old all_tanks) {
-    stays_in_zones(@camp, plan, all_tanks)
-  }
-
-  var liters = 0.0
-  for day in 0..days {
-    invariant are_books_for(@camp, plan, day, all_tanks)
-
-    liters += @run_day(timetable, plan, steps, edit all_tanks)
-  }
-
-  liters
-}
-
-spec fn is_asked_for(wanted: Int, trucked: Int, before: Tank, after: Tank) -> Bool {
-  after.capacity == before.capacity
-    and after.opening == before.opening
-    and after.needed == before.needed + wanted
-    and after.trucked == before.trucked + trucked
-}
-
-// Returns the liters that left the source.
-fn Simulation.run_day(
-  self,
-  timetable: Timetable,
-  plan: Plan,
-  steps: [Step],
-  edit all_tanks: [Tank],
-  is_fine: Bool = false,
-) -> F64 {
-  proved require @camp.can_use(timetable) and are_a_day_in(@camp, steps)
-  proved require all_tanks.size == @camp.blocks.size and plan.loads.size == @camp.blocks.size
-  claim if succeeds {
-    every at, tank in old all_tanks {
-      is_asked_for(@camp.blocks[at].daily_need, plan.volume(@camp, at), tank, all_tanks[at])
-    }
-  }
-
-  claim if stay_dry(@camp, plan, old all_tanks) { stay_dry(@camp, plan, all_tanks) }
-  claim if succeeds and stays_in_zones(@camp, plan, old all_tanks) {
-    stays_in_zones(@camp, plan, all_tanks)
-  }
-
-  var flows = @camp.network.at_rest(), pumped = 0.0
-  for done, step in steps {
-    invariant every at, tank in old all_tanks {
-      now = if done == 0 { 0 } else { steps[done - 1].end }
-      wanted = @camp.usage.wanted_before(@camp.blocks[at].daily_need, now)
-      has_unloaded = @camp.tankers is some(tankers) and tankers.at < now
-      is_asked_for(
-        wanted,
-        if has_unloaded { plan.volume(@camp, at) } else { 0 },
-        tank,
-        all_tanks[at],
-      )
-    }
-
-    if @camp.tankers is some(tankers) and step.start <= tankers.at < step.end {
-      unloading.unload(@camp, plan, tankers.size, edit all_tanks)
-    }
-
-    pumped += @run_step(timetable, step, edit flows, edit all_tanks, is_fine)
-  }
-
-  pumped
-}
-
-// Returns the liters that left the source. `flows` are those of the last step that pumped.
-fn Simulation.run_step(
-  self,
-  timetable: Timetable,
-  step: Step,
-  edit flows: Flows,
-  edit all_tanks: [Tank],
-  is_fine: Bool,
-) -> F64 {
-  proved require @camp.can_use(timetable)
-    and step.is_in(@camp)
-    and all_tanks.size == @camp.blocks.size
-
-  // A block takes in nothing unless the pump runs and its zone is open, for all of the step.
-  claim every at, block in @camp.blocks {
-    if all_tanks[at].received != (old all_tanks)[at].received {
-      every minute in step.start..step.end {
-        @camp.slots.is_covered(minute, timetable.open[block.zone])
-      }
-    }
-  }
-
-  // Nor unless the head at the end of its pipe is above its inlets.
-  claim every at, outlet in @camp.network.outlets {
-    if all_tanks[at].received != (old all_tanks)[at].received {
-      @camp.network.runs_downhill(flows.heads)
-        and flows.heads[outlet.pipe] > outlet.elevation
-        and @camp.network.is_above(outlet)
-    }
-  }
-
-  claim every at, tank in old all_tanks {
-    all_tanks[at].opening == tank.opening
-      and all_tanks[at].trucked == tank.trucked
-      and all_tanks[at].left_over == tank.left_over
-      and all_tanks[at].from_neighbors == tank.from_neighbors
-  }
-
-  claim if succeeds {
-    every at, tank in old all_tanks { is_asked_for(step.wanted[at], 0, tank, all_tanks[at]) }
-  }
-
-  // A step that's dry counts for its whole length.
-  claim before Tank.step(minutes: counted) { counted == step.end - step.start }
-
-  minutes = step.end - step.start
-  slot = step.slot else {
-    for at, edit tank in all_tanks { tank.step(tanks.no_supply, step.wanted[at], minutes) }
-    return 0.0
-  }
-
-  is_open = @camp.blocks.map(block => timetable.open[block.zone][slot])
-
-  // A float valve shuts partway through a step, which is spread over the step as a lower flow.
-  seconds = F64(minutes * 60)
-  limits = List.filled_by(all_tanks.size, at => {
-    if is_open[at] { F64(all_tanks[at].room(step.wanted[at])) / 1000.0 / seconds } else { 0.0 }
-  })
-
-  // Solving again from the first answer all but removes the solver's slack.
-  flows = @camp.network.solve(limits, flows)
-  if is_fine { flows = @camp.network.solve(limits, flows) }
-
-  for at, edit tank in all_tanks {
-    // A shut valve leaves the supply no pressure, and so does a head that's too low.
-    invariant every other, outlet in @camp.network.outlets {
-      all_tanks[other].opening == (old all_tanks)[other].opening
-        and (all_tanks[other].received == (old all_tanks)[other].received
-          or (timetable.open[@camp.blocks[other].zone][slot]
-            and flows.heads[outlet.pipe] > outlet.elevation))
-    }
-
-    supply = if is_open[at] { @supply(at, flows, seconds) } else { tanks.no_supply }
-    tank.step(supply, step.wanted[at], minutes)
-  }
-
-  flows.source * seconds
-}
-
-fn Simulation.supply(self, block: Size, flows: Flows, seconds: F64) -> Supply {
-  claim if flows.outlets[block] == 0.0 { result.volume == 0 }
-  claim if result.pressure > 0.0 {
-    flows.heads[@camp.network.outlets[block].pipe] > @camp.network.outlets[block].elevation
-  }
-
-  outlet = @camp.network.outlets[block]
-  Supply {
-    volume: tanks.milliliters(flows.outlets[block] * seconds),
-    pressure: flows.heads[outlet.pipe] - outlet.elevation,
-  }
 }

@@ -324,14 +324,14 @@ fn expect_same_without_skipping(seed: Int, tankers: Str = "") {
   camp = camps.parse("{random_camp(seed).0}\n{tankers}")
   run = Simulation(camp, :settled, 60)
   settled = run.run(camp.timetables[0])
-  var plain = camp.blocks.map(block => Tank(block.capacity)), before = List<Tank>()
-  while before.map(tank => tank.level / 10) != plain.map(tank => tank.level / 10) {
-    before = plain
-    _ = run.run_day(camp.timetables[0], settled.plan, run.steps, edit plain)
+  var plain = Run(camp, camp.timetables[0], settled.plan, run.steps), before = List<Tank>()
+  while before.map(tank => tank.level / 10) != plain.tanks.map(tank => tank.level / 10) {
+    before = plain.tanks
+    _ = plain.run_day()
   }
 
   for at, tank in settled.tanks {
-    expect is_near(tank.used, plain[at].used - before[at].used, tank.needed / 1000)
+    expect is_near(tank.used, plain.tanks[at].used - before[at].used, tank.needed / 1000)
   }
 }
 
@@ -397,12 +397,11 @@ test "the days after the settled one have the same dry hours" (seed: u32) {
   run = Simulation(camps.parse(text), :settled, 60)
   timetable = Timetable("t", [List.filled(run.camp.slots.count(), true)])
   settled = run.run(timetable).tanks[0]
-  var later = [settled]
-  for _ in 0..2 {
-    _ = run.run_day(timetable, Plan.empty(1), run.steps, edit later)
-  }
-
-  expect later[0].dry_minutes == 3 * settled.dry_minutes
+  no_loads = Plan.empty(1)
+  var later = Run(run.camp, timetable, no_loads, run.steps)
+  later.restart_at([settled.level])
+  _ = later.run_days(2)
+  expect later.tanks[0].dry_minutes == 2 * settled.dry_minutes
 }
 
 // The pump could meet every need, but each block gets nothing until all those below it are full.
