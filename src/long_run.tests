@@ -1,5 +1,33 @@
 import ./tanks { Supply }
 
+test "a tank that's short starts a later day with the water that's there" {
+  var tank = Tank(100)
+  tank.step(tanks.no_supply, 20, 5)
+  tank.step(Supply { volume: 80, pressure: 1.0 }, 10, 5)
+  expect later_level(tank) == 70
+}
+
+test "a tank that's gaining skips ahead to the day when it fills" {
+  var tank = Tank(100)
+  tank.step(Supply { volume: 50, pressure: 1.0 }, 10, 5)
+  tank.step(tanks.no_supply, 30, 5)
+  expect (tank.level, later_level(tank)) == (10, 70)
+}
+
+test "a tank that gains by its loads skips ahead to the day when one fills it" {
+  var tank = Tank(100)
+  _ = tank.unload(40)
+  tank.step(tanks.no_supply, 30, 5)
+  expect (tank.level, later_level(tank)) == (10, 70)
+}
+
+test "a tank that gains by its neighbors' water skips ahead to the day when that fills it" {
+  var tank = Tank(100)
+  _ = tank.top_up(40)
+  tank.step(tanks.no_supply, 30, 5)
+  expect (tank.level, later_level(tank)) == (10, 70)
+}
+
 const capacity = 1_000_000_000_000
 
 // A day on which the tank is filled, and then drawn down to `level`.

@@ -3,6 +3,7 @@ import io
 import system
 import ./camps
 import ./comparison
+import ./long_run
 import ./network
 import ./report
 import ./simulation { Days, Period, Simulation }
@@ -45,7 +46,7 @@ fn main() -> u8 {
   period: Period = if options.from_empty is some(days) { :first_days(days) } else { :settled }
   ranked = comparison.compare(Simulation(camp, period, options.step), options.tries) catch e {
     return complain(4, match e {
-      network.Unsettled(_) => "the simulation didn't settle on an answer"
+      network.Unsettled(_) | long_run.NotFound(_) => "the simulation didn't settle on an answer"
       simulation.Unbalanced(_) => "the water pumped doesn't match the tanks' books, which is a bug"
     })
   }

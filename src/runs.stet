@@ -69,14 +69,17 @@ pub fn Run.new(camp: Camp, timetable: Timetable, plan: Plan, steps: [Step]) -> R
 // Puts each tank at its level, with new counts.
 pub fn Run.restart_at(edit self, levels: [Milliliters]) {
   proved require every at, level in levels { level == 0 or not @is_cut_off(at) }
-  claim every at, tank in old @tanks { is_new(@tanks[at], tank.capacity) }
+  claim every at, tank in old @tanks { is_new(@tanks[at], tank.capacity, levels[at]) }
 
   @tanks = List.filled_by(@tanks.size, at => @tanks[at].starting_at(levels[at]))
   proof unloading.new_counts_stay_in_zones(@camp, @plan, @tanks)
 }
 
-spec fn is_new(tank: Tank, capacity: Int) -> Bool {
-  tank.capacity == capacity and tank.needed == 0 and tank.trucked == 0
+spec fn is_new(tank: Tank, capacity: Int, level: Int) -> Bool {
+  tank.capacity == capacity
+    and tank.opening == tank.level == level
+    and tank.received == tank.needed == 0
+    and tank.trucked == tank.left_over == tank.from_neighbors == 0
 }
 
 // Returns the liters that left the source.

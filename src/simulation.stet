@@ -1,8 +1,7 @@
 // Steps a camp through some days under one timetable.
 import ./camps { Camp, Rest }
 import ./clock { minutes_per_day }
-import ./long_run { Approach }
-import ./network
+import ./long_run { ends_as_it_began, has_no_more_to_come }
 import ./plans { Plan }
 import ./runs { Run, are_books_for, stay_dry }
 import ./steps { Step, StepMinutes, are_a_day_in, are_cut_at, steps_of_day }
@@ -11,8 +10,6 @@ import ./timetables { Timetable }
 import ./unloading { stays_in_zones }
 
 pub type Days = Int where 1 <= it <= 366
-
-const rounding: Milliliters = 10
 
 // What's reported on: the day that repeats in the long run, or the first days from empty tanks.
 pub type Period = settled | first_days(Days)
@@ -67,19 +64,6 @@ pub fn Simulation.rough(take camp: Camp, period: Period, step_minutes: StepMinut
 
   steps = steps_of_day(camp, step_minutes)
   Simulation { camp, period, steps, cut_steps: none, is_rough: true }
-}
-
-// The tank ends a day with what it began with, to within a ten-thousandth of its need and 10 mL.
-spec fn ends_as_it_began(tank: Tank) -> Bool {
-  (tank.level - tank.opening).abs() <= tank.needed / 10_000 + 10
-}
-
-// Whatever a tank still gains may go to any other block once it's full. All of that together is too
-// little to matter to even the smallest: a thousandth of its need, and 10 mL.
-spec fn has_no_more_to_come(all_tanks: [Tank]) -> Bool {
-  every tank in all_tanks {
-    all_tanks.sum(other => max(other.level - other.opening, 0)) <= tank.needed / 1000 + 10
-  }
 }
 
 // No block's figures rest on water that was in its tanks from the start, and was never replaced.
@@ -148,9 +132,7 @@ pub fn Simulation.run(self, timetable: Timetable) -> Outcome {
   }
 
   var run = Run(@camp, timetable, plan, @steps)
-  if @is_rough and @period is :settled {
-    run.restart_at(piped.tanks.map(tank => tank.days_later().level))
-  }
+  if @is_rough and @period is :settled { run.restart_at(long_run.later_levels(piped.tanks)) }
 
   @finish(run)
 }
@@ -163,8 +145,11 @@ fn Simulation.run_without_tankers(self, timetable: Timetable) -> Outcome {
 }
 
 fn is_none_worse_off(before: Outcome, after: Outcome) -> Bool {
-  every at, tank in before.tanks { after.tanks[at].used >= tank.used - slack(tank) }
+  every at, tank in before.tanks { after.tanks[at].used >= tank.used - harmless_loss(tank) }
 }
+
+// A tenth of the finest share that the ranking sees, and 10 mL for rounding.
+fn harmless_loss(tank: Tank) -> Milliliters { tank.needed / 10_000 + 10 }
 
 // Takes a run that has just begun through the period that's reported on.
 fn Simulation.finish(self, take run: Run) -> Outcome {
@@ -186,7 +171,7 @@ fn Simulation.finish(self, take run: Run) -> Outcome {
   claim if succeeds and @period is :settled { has_no_more_to_come(result.tanks) }
 
   liters = match @period {
-    :settled => @run_until_settled(edit run)
+    :settled => long_run.settle(edit run, waits_for_last_drops: not @is_rough)
     :first_days(days) => run.run_days(days)
   }
 
@@ -220,55 +205,4 @@ fn Simulation.check_balance(self, steps: [Step], pumped: Milliliters, received: 
   pumping_steps = steps.count(step => step.slot is not none) * @period.days()
   allowed = (@camp.blocks.size * pumping_steps).ceil_div(2) + pumped / 1_000_000_000_000
   if (pumped - received).abs() > allowed { fail Unbalanced {} }
-}
-
-// Leaves the last day's counts in the tanks, and returns its liters.
-fn Simulation.run_until_settled(self, edit run: Run) -> F64 {
-  proved require run.has_counted(0)
-  claim if succeeds { run.has_counted(1) }
-  claim if succeeds {
-    has_no_more_to_come(run.tanks) and every tank in run.tanks { ends_as_it_began(tank) }
-  }
-
-  // The last drops show in a report's balance and dry hours, so all but a rough run wait for them.
-  // They don't wait for ever, since a float's last digits can keep a vast camp's tanks wobbling.
-  patience = days_to_settle(run.tanks.size)
-  var approach = Approach(run.tanks.size)
-  for day in 0..10 * patience {
-    invariant run.has_counted(0)
-    invariant every at in 0..run.tanks.size {
-      if run.is_cut_off(at) { approach.leaves_empty(at) }
-    }
-
-    liters = run.run_day(approach.solves())
-    is_exact = not @is_rough and day < patience
-    if not approach.is_trying_a_leap() and is_long_run(run.tanks, is_exact) { return liters }
-
-    run.restart_at(approach.next_levels(run.tanks))
-  }
-
-  fail network.Unsettled {}
-}
-
-// Blocks may fill one after another, and each then takes a few days.
-fn days_to_settle(block_count: Size) -> Int { 1000 + 10 * block_count }
-
-// A gain that's nothing to a large block may go to a small one in the end, by pipe or by tanker.
-// But fuller tanks never draw more from the pump or return less, so no block can come to use more
-// than it does today by more than all the tanks gained.
-fn is_long_run(all_tanks: [Tank], is_exact: Bool) -> Bool {
-  gained = all_tanks.sum(tank => max(tank.level - tank.opening, 0))
-  all_tanks.all(tank => {
-    has_settled(tank) and gained <= rounding + if is_exact { 0 } else { tank.needed / 1000 }
-  })
-}
-
-// A tenth of the finest share that the ranking sees, and a little for rounding.
-fn slack(tank: Tank) -> Milliliters { tank.needed / 10_000 + rounding }
-
-// A tank that began empty gets no slack, since a few drops keep it from being dry until someone
-// draws them.
-fn has_settled(tank: Tank) -> Bool {
-  if tank.opening == 0 and tank.level > 0 { return false }
-  (tank.days_later().level - tank.opening).abs() <= slack(tank)
 }

@@ -10,7 +10,7 @@ pub type Tank {
   pub readonly capacity: Milliliters,
   pub readonly level: Milliliters = 0,
   pub readonly opening: Milliliters = 0,
-  peak: Milliliters = 0,
+  pub readonly peak: Milliliters = 0,
   pub readonly received: Milliliters = 0,
   pub readonly trucked: Milliliters = 0,
   pub readonly left_over: Milliliters = 0,
@@ -109,18 +109,4 @@ pub fn Tank.starting_at(self, level: Milliliters) -> Tank {
   require level <= @capacity
 
   Tank { capacity: @capacity, level, opening: level, peak: level }
-}
-
-// The tank as a later day finds it, with new counts. One that met every need and still gained
-// will go on gaining until it's full, so this skips the days that would take.
-pub fn Tank.days_later(self) -> Tank {
-  claim result.capacity == @capacity and result.level >= @level
-  claim result.opening == result.level and result.received == 0 and result.needed == 0
-  claim result.trucked == 0 and result.left_over == 0 and result.from_neighbors == 0
-  claim if @used < @needed or @received + @trucked + @from_neighbors - @left_over <= @needed {
-    result.level == @level
-  }
-
-  is_gaining = @used == @needed and @level > @opening
-  @starting_at(if is_gaining { @level + (@capacity - @peak) } else { @level })
 }

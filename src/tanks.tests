@@ -34,20 +34,6 @@ test "nothing gets in without pressure" {
   expect tank.received == 0
 }
 
-test "a tank that's short starts a later day with the water that's there" {
-  var tank = Tank(100)
-  tank.step(no_supply, 20, 5)
-  tank.step(pressed(80), 10, 5)
-  expect tank.days_later() == Tank { capacity: 100, level: 70, opening: 70, peak: 70 }
-}
-
-test "a tank that's gaining skips ahead to the day when it fills" {
-  var tank = Tank(100)
-  tank.step(pressed(50), 10, 5)
-  tank.step(no_supply, 30, 5)
-  expect (tank.level, tank.days_later().level) == (10, 70)
-}
-
 test "what doesn't fit of a load is left over, and the float valve then shuts" {
   var tank = Tank(100)
   expect tank.unload(70) == 0
@@ -58,13 +44,6 @@ test "what doesn't fit of a load is left over, and the float valve then shuts" {
   expect (tank.level, tank.trucked, tank.left_over, tank.received) == (100, 140, 40, 10)
 }
 
-test "a tank that gains by its loads skips ahead to the day when one fills it" {
-  var tank = Tank(100)
-  _ = tank.unload(40)
-  tank.step(no_supply, 30, 5)
-  expect (tank.level, tank.days_later().level) == (10, 70)
-}
-
 test "a tank takes all that fits of its neighbors' water, and passes on the rest" {
   var tank = Tank(100)
   _ = tank.unload(30)
@@ -73,9 +52,9 @@ test "a tank takes all that fits of its neighbors' water, and passes on the rest
   expect (tank.level, tank.trucked, tank.left_over, tank.from_neighbors) == (100, 30, 0, 70)
 }
 
-test "a tank that gains by its neighbors' water skips ahead too" {
+test "a tank that starts at a level has new counts" {
   var tank = Tank(100)
-  _ = tank.top_up(40)
-  tank.step(no_supply, 30, 5)
-  expect (tank.level, tank.days_later().level) == (10, 70)
+  tank.step(no_supply, 20, 5)
+  tank.step(pressed(80), 10, 5)
+  expect tank.starting_at(70) == Tank { capacity: 100, level: 70, opening: 70, peak: 70 }
 }
