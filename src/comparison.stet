@@ -46,7 +46,7 @@ pub fn compare(simulation: Simulation, tries: Size) -> List<Outcome> {
     }
   }
 
-  // Each outcome is what its own timetable gives, in this simulation and not the search's rough
+  // Each outcome is what its own timetable gives, in this simulation and not the search's quick
   // one.
   claim if succeeds {
     every outcome in result { simulation.gives(outcome) }

@@ -14,7 +14,7 @@ const seed = 1
 const batch_size = 8
 
 // Timetables are tried with long steps, which is several times quicker.
-const rough_step = 30
+const long_step = 30
 
 type Change = move_start | move_end | slide | swap_turns | move_handover | clear_slot
 
@@ -25,8 +25,8 @@ pub fn improve(simulation: Simulation, start: Outcome, tries: Size) -> Outcome? 
   claim if succeeds and result is some(found) { simulation.gives(found) }
 
   if start.tanks.all(tank => tank.dry_minutes == 0) and start.plan.sent == 0 { return none }
-  rough = Simulation.rough(simulation.camp, simulation.period, rough_step)
-  found = simulation.run(try search(rough, start.timetable.turns(), tries))
+  quick = Simulation(simulation.camp, simulation.period, long_step, purpose: :search)
+  found = simulation.run(try search(quick, start.timetable.turns(), tries))
   if ranking.is_better(found, start) { found } else { none }
 }
 

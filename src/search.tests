@@ -2,7 +2,7 @@ import ./helpers { hillside }
 
 type Count = Int where 1 <= it <= 6
 
-fn rough_simulation(text: Str) -> Simulation { Simulation(camps.parse(text), :settled, rough_step) }
+fn with_long_steps(text: Str) -> Simulation { Simulation(camps.parse(text), :settled, long_step) }
 
 fn with_all_open(run: Simulation) -> Outcome {
   slots = run.camp.slots.count()
@@ -10,7 +10,7 @@ fn with_all_open(run: Simulation) -> Outcome {
 }
 
 test "in a small camp, the search does as well as trying every pair of turns" {
-  run = rough_simulation(hillside.replace("people=200", each("people=200", "people=900")))
+  run = with_long_steps(hillside.replace("people=200", each("people=200", "people=900")))
   found = improve(run, with_all_open(run), 1000) else panic("all open is poor on a hillside")
   var turns = List<Turn>()
   for last in 0..4 {
@@ -26,10 +26,10 @@ test "in a small camp, the search does as well as trying every pair of turns" {
 }
 
 test "nothing is offered without tries, or if there's nothing to gain" {
-  run = rough_simulation(hillside)
+  run = with_long_steps(hillside)
   expect improve(run, with_all_open(run), 0) is none
 
-  other = rough_simulation(
+  other = with_long_steps(
     each(
       hillside.replace("need=35", "need=1"),
       hillside.replace("head=20", "head=0"),
@@ -57,7 +57,7 @@ test "every change leaves each zone a turn within the pumping hours" (
 }
 
 test "a timetable that only saves loads is offered" {
-  run = rough_simulation(
+  run = with_long_steps(
     "{hillside.replace("people=200", "people=400")}\ntankers loads=99 size=1000 at=12:00"
   )
   start = with_all_open(run)

@@ -1,4 +1,5 @@
-// Steps a camp through some days under one timetable.
+// Works out what one timetable gives a camp: first by the pipes alone, and then with the loads that
+// the tankers plan from that.
 import ./camps { Camp, Rest }
 import ./clock { minutes_per_day }
 import ./long_run { ends_as_it_began, has_no_more_to_come }
@@ -14,6 +15,17 @@ pub type Days = Int where 1 <= it <= 366
 // What's reported on: the day that repeats in the long run, or the first days from empty tanks.
 pub type Period = settled | first_days(Days)
 
+pub fn Period.days(self) -> Days {
+  match self {
+    :settled => 1
+    :first_days(days) => days
+  }
+}
+
+// What the outcomes are for. The search's are never shown, so they save time in two ways: they take
+// `add_loads_quickly`'s shortcuts, and accept the long run without waiting for its last drops.
+pub type Purpose = report | search
+
 // There's a tank for each block. `pumped` adds up the solver's flows, apart from the tanks' counts.
 pub data Outcome { timetable: Timetable, plan: Plan, tanks: List<Tank>, pumped: Milliliters }
 
@@ -28,21 +40,19 @@ pub data Unbalanced {}
 pub type Simulation {
   pub readonly camp: Camp,
   pub readonly period: Period,
+  purpose: Purpose,
   steps: List<Step>,
   cut_steps: List<Step>?,
-  is_rough: Bool,
 }
   claim are_a_day_in(@camp, @steps)
   claim if @cut_steps is some(cut) { are_a_day_in(@camp, cut) }
 
-pub fn Period.days(self) -> Days {
-  match self {
-    :settled => 1
-    :first_days(days) => days
-  }
-}
-
-pub fn Simulation.new(take camp: Camp, period: Period, step_minutes: StepMinutes) -> Simulation {
+pub fn Simulation.new(
+  take camp: Camp,
+  period: Period,
+  step_minutes: StepMinutes,
+  purpose: Purpose = :report,
+) -> Simulation {
   claim identical(result.camp, old camp) and result.period == period
   claim if result.camp.tankers is some(tankers) {
     are_cut_at(tankers.at, result.cut_steps else result.steps)
@@ -54,16 +64,7 @@ pub fn Simulation.new(take camp: Camp, period: Period, step_minutes: StepMinutes
     cut_steps = steps_of_day(camp, step_minutes, cut: tankers.at)
   }
 
-  Simulation { camp, period, steps, cut_steps, is_rough: false }
-}
-
-// For runs that aren't reported, which are quicker with tankers. No step is cut for those, and the
-// long run with loads goes on from the one without, since loads only ever make tanks fuller.
-pub fn Simulation.rough(take camp: Camp, period: Period, step_minutes: StepMinutes) -> Simulation {
-  claim identical(result.camp, old camp) and result.period == period
-
-  steps = steps_of_day(camp, step_minutes)
-  Simulation { camp, period, steps, cut_steps: none, is_rough: true }
+  Simulation { camp, period, purpose, steps, cut_steps }
 }
 
 // No block's figures rest on water that was in its tanks from the start, and was never replaced.
@@ -124,17 +125,10 @@ pub fn Simulation.run(self, timetable: Timetable) -> Outcome {
   piped = @run_without_tankers(timetable)
   tankers = @camp.tankers else return piped
   plan = Plan(tankers, @camp.blocks, piped.tanks, @period.days())
-  if @cut_steps is some(cut) {
-    // Loads only ever leave more pressure for others, but a cut changes how a float valve's flow is
-    // spread. If that costs a block water, the step stays whole, and the loads go in as it begins.
-    trucked = @finish(Run(@camp, timetable, plan, cut))
-    if is_none_worse_off(piped, trucked) { return trucked }
+  match @purpose {
+    :report => @add_loads(piped, plan)
+    :search => @add_loads_quickly(piped, plan)
   }
-
-  var run = Run(@camp, timetable, plan, @steps)
-  if @is_rough and @period is :settled { run.restart_at(long_run.later_levels(piped.tanks)) }
-
-  @finish(run)
 }
 
 fn Simulation.run_without_tankers(self, timetable: Timetable) -> Outcome {
@@ -142,6 +136,31 @@ fn Simulation.run_without_tankers(self, timetable: Timetable) -> Outcome {
 
   no_loads = Plan.empty(@camp.blocks.size)
   @finish(Run(@camp, timetable, no_loads, @steps))
+}
+
+// Runs `piped`'s timetable again from empty tanks, with the loads. Those only ever leave more
+// pressure for others, but cutting a step for them changes how a float valve's flow is spread. If
+// that costs a block water, the step stays whole, and the loads go in as it begins.
+fn Simulation.add_loads(self, piped: Outcome, plan: Plan) -> Outcome {
+  proved require @camp.can_use(piped.timetable) and plan.loads.size == @camp.blocks.size
+
+  if @cut_steps is some(cut) {
+    on_time = @finish(Run(@camp, piped.timetable, plan, cut))
+    if is_none_worse_off(piped, on_time) { return on_time }
+  }
+
+  @finish(Run(@camp, piped.timetable, plan, @steps))
+}
+
+// No step is cut, and the long run goes on from `piped`'s, since loads only ever make tanks fuller.
+fn Simulation.add_loads_quickly(self, piped: Outcome, plan: Plan) -> Outcome {
+  proved require @camp.can_use(piped.timetable) and plan.loads.size == @camp.blocks.size
+  proved require piped.plan == Plan.empty(@camp.blocks.size)
+    and stay_dry(@camp, piped.plan, piped.tanks)
+
+  var run = Run(@camp, piped.timetable, plan, @steps)
+  if @period is :settled { run.restart_at(long_run.later_levels(piped.tanks)) }
+  @finish(run)
 }
 
 fn is_none_worse_off(before: Outcome, after: Outcome) -> Bool {
@@ -171,7 +190,7 @@ fn Simulation.finish(self, take run: Run) -> Outcome {
   claim if succeeds and @period is :settled { has_no_more_to_come(result.tanks) }
 
   liters = match @period {
-    :settled => long_run.settle(edit run, waits_for_last_drops: not @is_rough)
+    :settled => long_run.settle(edit run, waits_for_last_drops: @purpose is :report)
     :first_days(days) => run.run_days(days)
   }
 

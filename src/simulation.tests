@@ -499,13 +499,15 @@ test "in any network, tankers follow their plan and leave no block worse off" (
   }
 }
 
-test "a rough run gives the same water, if the tankers come between two steps" (seed: u32) {
+test "a run for the search gives the same water as one for the report, if the tankers come between two steps" (
+  seed: u32,
+) {
   loads = each("loads=9 size=2000", "loads=3 size=20000 rest=zone")
   camp = camps.parse("{random_camp(seed).0}\ntankers {loads} at=23:00")
   for period in [Period.settled, Period.first_days(2)] {
-    rough = Simulation.rough(camp, period, 60).run(camp.timetables[0])
+    quick = Simulation(camp, period, 60, purpose: :search).run(camp.timetables[0])
     for at, tank in Simulation(camp, period, 60).run(camp.timetables[0]).tanks {
-      expect is_near(rough.tanks[at].used, tank.used, tank.needed / 2000)
+      expect is_near(quick.tanks[at].used, tank.used, tank.needed / 2000)
     }
   }
 }
