@@ -2,6 +2,7 @@
 // runs the days, `is_long_run` says when to stop, and an `Approach` chooses which day to run next.
 import ./runs { Run, Solves }
 import ./tanks { Milliliters, Tank }
+import ./whereabouts { is_cut_off }
 
 // The tanks were still changing after all the days that a camp is given.
 pub data NotFound {}
@@ -35,7 +36,7 @@ pub fn settle(edit run: Run, waits_for_last_drops: Bool) -> F64 {
   for day in 0..days_before_giving_up(block_count) {
     invariant run.has_counted(0)
     invariant every at in 0..block_count {
-      if run.is_cut_off(at) { approach.leaves_empty(at) }
+      if is_cut_off(run.camp, run.plan, at) { approach.leaves_empty(at) }
     }
 
     liters = run.run_day(approach.solves())

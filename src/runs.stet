@@ -5,7 +5,8 @@ import ./plans { Plan }
 import ./steps { Step, are_a_day_in }
 import ./tanks { Milliliters, Supply, Tank }
 import ./timetables { Timetable }
-import ./unloading { stays_in_zones }
+import ./unloading
+import ./whereabouts { is_cut_off, water_is_in_place }
 
 // A tank for each block, with the timetable, plan and steps that every day follows.
 pub type Run {
@@ -17,7 +18,7 @@ pub type Run {
 }
   claim @camp.can_use(@timetable) and are_a_day_in(@camp, @steps)
   claim @tanks.size == @camp.blocks.size and @plan.loads.size == @camp.blocks.size
-  claim stay_dry(@camp, @plan, @tanks) and stays_in_zones(@camp, @plan, @tanks)
+  claim water_is_in_place(@camp, @plan, @tanks)
 
 // How often each step's flows are solved. Solving again from the first answer all but removes the
 // solver's slack.
@@ -35,27 +36,7 @@ pub spec fn are_books_for(camp: Camp, plan: Plan, days: Int, all_tanks: [Tank]) 
     }
 }
 
-// No block that's out of the source's reach has had a drop, except from its own loads or as one of
-// the plan's receivers.
-pub spec fn stay_dry(camp: Camp, plan: Plan, all_tanks: [Tank]) -> Bool {
-  all_tanks.size == camp.blocks.size and every at, tank in all_tanks {
-    camp.network.is_above(camp.network.outlets[at])
-      or (tank.received == 0
-        and (plan.volume(camp, at) > 0
-          or plan.receivers.has(at)
-          or tank.opening + tank.trucked + tank.from_neighbors == 0))
-  }
-}
-
 pub spec fn Run.has_counted(self, days: Int) -> Bool { are_books_for(@camp, @plan, days, @tanks) }
-
-// Neither the pipes nor the tankers can bring this block any water.
-pub spec fn Run.is_cut_off(self, block: Size) -> Bool {
-  block < @camp.blocks.size
-    and not @camp.network.is_above(@camp.network.outlets[block])
-    and @plan.volume(@camp, block) <= 0
-    and not @plan.receivers.has(block)
-}
 
 // Every tank begins empty.
 pub fn Run.new(camp: Camp, timetable: Timetable, plan: Plan, steps: [Step]) -> Run {
@@ -68,11 +49,11 @@ pub fn Run.new(camp: Camp, timetable: Timetable, plan: Plan, steps: [Step]) -> R
 
 // Puts each tank at its level, with new counts.
 pub fn Run.restart_at(edit self, levels: [Milliliters]) {
-  proved require every at, level in levels { level == 0 or not @is_cut_off(at) }
+  proved require every at, level in levels { level == 0 or not is_cut_off(@camp, @plan, at) }
   claim every at, tank in old @tanks { is_new(@tanks[at], tank.capacity, levels[at]) }
 
   @tanks = List.filled_by(@tanks.size, at => @tanks[at].starting_at(levels[at]))
-  proof unloading.new_counts_stay_in_zones(@camp, @plan, @tanks)
+  proof whereabouts.new_counts_return_nothing(@camp, @tanks)
 }
 
 spec fn is_new(tank: Tank, capacity: Int, level: Int) -> Bool {

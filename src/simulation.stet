@@ -4,11 +4,12 @@ import ./camps { Camp, Rest }
 import ./clock { minutes_per_day }
 import ./long_run { ends_as_it_began, has_no_more_to_come }
 import ./plans { Plan }
-import ./runs { Run, are_books_for, stay_dry }
+import ./runs { Run, are_books_for }
 import ./steps { Step, StepMinutes, are_a_day_in, are_cut_at, steps_of_day }
 import ./tanks { Milliliters, Tank }
 import ./timetables { Timetable }
-import ./unloading { stays_in_zones }
+import ./unloading
+import ./whereabouts { water_is_in_place }
 
 pub type Days = Int where 1 <= it <= 366
 
@@ -82,17 +83,18 @@ spec fn Simulation.is_balanced(self, outcome: Outcome) -> Bool {
     <= 1000 * @camp.blocks.size * @period.days() + outcome.pumped / 1_000_000_000_000
 }
 
+// What's true of every outcome's tanks, whatever its timetable and plan.
+spec fn Simulation.is_sound(self, outcome: Outcome) -> Bool {
+  are_books_for(@camp, outcome.plan, @period.days(), outcome.tanks)
+    and water_is_in_place(@camp, outcome.plan, outcome.tanks)
+    and @has_own_water(outcome.tanks)
+    and if @period is :settled { has_no_more_to_come(outcome.tanks) }
+}
+
 pub fn Simulation.run(self, timetable: Timetable) -> Outcome {
   proved require @camp.can_use(timetable)
-  claim if succeeds {
-    are_books_for(@camp, result.plan, @period.days(), result.tanks)
-      and result.timetable == timetable
-  }
-
-  claim if succeeds { stay_dry(@camp, result.plan, result.tanks) }
-
-  claim if succeeds { @has_own_water(result.tanks) and @is_balanced(result) }
-  claim if succeeds and @period is :settled { has_no_more_to_come(result.tanks) }
+  claim if succeeds { @is_sound(result) and result.timetable == timetable }
+  claim if succeeds { @is_balanced(result) }
 
   // No more loads are sent than there are, and only to blocks with a road that the pipes leave
   // short.
@@ -107,14 +109,13 @@ pub fn Simulation.run(self, timetable: Timetable) -> Outcome {
     }
   }
 
-  // Water is only sent on if the tankers' line says so, to blocks with a road, and within its zone.
+  // Water is only sent on if the tankers' line says so, and to blocks with a road.
   claim if succeeds {
     every at, block in @camp.blocks {
       result.plan.receivers.has(at) == (@camp.tankers?.rest == Rest.sent_on and block.has_road)
     }
   }
 
-  claim if succeeds { stays_in_zones(@camp, result.plan, result.tanks) }
   claim never uses Tank.top_up except [unloading.unload]
 
   // Tanks only receive piped water in `run_step`, whose claims say when, and only under this
@@ -155,8 +156,7 @@ fn Simulation.add_loads(self, piped: Outcome, plan: Plan) -> Outcome {
 // No step is cut, and the long run goes on from `piped`'s, since loads only ever make tanks fuller.
 fn Simulation.add_loads_quickly(self, piped: Outcome, plan: Plan) -> Outcome {
   proved require @camp.can_use(piped.timetable) and plan.loads.size == @camp.blocks.size
-  proved require piped.plan == Plan.empty(@camp.blocks.size)
-    and stay_dry(@camp, piped.plan, piped.tanks)
+  proved require piped.plan == Plan.empty(@camp.blocks.size) and @is_sound(piped)
 
   var run = Run(@camp, piped.timetable, plan, @steps)
   if @period is :settled { run.restart_at(long_run.later_levels(piped.tanks)) }
@@ -174,20 +174,11 @@ fn harmless_loss(tank: Tank) -> Milliliters { tank.needed / 10_000 + 10 }
 fn Simulation.finish(self, take run: Run) -> Outcome {
   proved require identical(run.camp, @camp) and run.has_counted(0)
   proved require @period is :settled or every tank in run.tanks { tank.opening == 0 }
+  claim if succeeds { @is_sound(result) }
+  claim if succeeds { @is_balanced(result) }
   claim if succeeds {
     result.timetable == (old run).timetable and result.plan == (old run).plan
   }
-
-  claim if succeeds {
-    are_books_for(@camp, result.plan, @period.days(), result.tanks)
-  }
-
-  claim if succeeds {
-    stay_dry(@camp, result.plan, result.tanks) and stays_in_zones(@camp, result.plan, result.tanks)
-  }
-
-  claim if succeeds { @has_own_water(result.tanks) and @is_balanced(result) }
-  claim if succeeds and @period is :settled { has_no_more_to_come(result.tanks) }
 
   liters = match @period {
     :settled => long_run.settle(edit run, waits_for_last_drops: @purpose is :report)

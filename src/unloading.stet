@@ -2,44 +2,7 @@
 import ./camps { Camp }
 import ./plans { Plan }
 import ./tanks { Milliliters, Tank }
-
-// What a zone's blocks have left over of their loads, less what they've taken from their neighbors.
-pub spec fn returned_from(camp: Camp, zone: Int, all_tanks: [Tank]) -> Int {
-  range_list(0, camp.blocks.size).sum(at => part_of_return(camp, zone, all_tanks, at))
-}
-
-spec fn part_of_return(camp: Camp, zone: Int, all_tanks: [Tank], at: Int) -> Int {
-  tank = all_tanks.get(at) else return 0
-  if camp.blocks.get(at)?.zone == zone { tank.left_over - tank.from_neighbors } else { 0 }
-}
-
-// A change to one tank changes each zone's return by just that tank's part of it.
-proof fn one_tank_changes(camp: Camp, before: [Tank], after: [Tank], at: Int) {
-  require 0 <= at < camp.blocks.size and before.size == after.size == camp.blocks.size
-  require every other, tank in before { other == at or after[other] == tank }
-  claim every zone in 0..camp.zones.size {
-    returned_from(camp, zone, after) - part_of_return(camp, zone, after, at)
-      == returned_from(camp, zone, before) - part_of_return(camp, zone, before, at)
-  } by {
-    sum_differs_at(
-      range_list(0, camp.blocks.size),
-      at,
-      other => part_of_return(camp, zone, after, other),
-      other => part_of_return(camp, zone, before, other),
-    )
-  }
-}
-
-// No zone's blocks have taken more than was left over in that zone, and only receivers took any.
-pub spec fn stays_in_zones(camp: Camp, plan: Plan, all_tanks: [Tank]) -> Bool {
-  every zone in 0..camp.zones.size { returned_from(camp, zone, all_tanks) >= 0 }
-    and every at, tank in all_tanks { tank.from_neighbors == 0 or plan.receivers.has(at) }
-}
-
-pub proof fn new_counts_stay_in_zones(camp: Camp, plan: Plan, all_tanks: [Tank]) {
-  require every tank in all_tanks { tank.left_over == 0 and tank.from_neighbors == 0 }
-  claim stays_in_zones(camp, plan, all_tanks)
-}
+import ./whereabouts { may_get_the_rest, one_tank_changes, returned_from, zone_has_loads }
 
 spec fn is_full(tank: Tank) -> Bool { tank.level == tank.capacity }
 
@@ -66,7 +29,7 @@ pub fn unload(camp: Camp, plan: Plan, size: Milliliters, edit all_tanks: [Tank])
 
   // Only receivers take what's sent on, and no more than their own zone has left over just now.
   claim every at, before in old all_tanks {
-    all_tanks[at].from_neighbors == before.from_neighbors or plan.receivers.has(at)
+    all_tanks[at].from_neighbors == before.from_neighbors or may_get_the_rest(camp, plan, at)
   }
 
   claim every zone in 0..camp.zones.size {
@@ -89,6 +52,8 @@ pub fn unload(camp: Camp, plan: Plan, size: Milliliters, edit all_tanks: [Tank])
 
   var rest: List<Milliliters> = List.filled(camp.zones.size, 0)
   for at, block in camp.blocks {
+    invariant every zone, left in rest { left == 0 or zone_has_loads(camp, plan, zone) }
+
     spec earlier = all_tanks
     rest[block.zone] += all_tanks[at].unload(plan.loads[at] * size)
     proof one_tank_changes(camp, earlier, all_tanks, at)
@@ -102,6 +67,8 @@ pub fn unload(camp: Camp, plan: Plan, size: Milliliters, edit all_tanks: [Tank])
     invariant every done in plan.receivers[..turn] {
       done < all_tanks.size and (is_full(all_tanks[done]) or rest[camp.blocks[done].zone] == 0)
     }
+
+    invariant every zone, left in rest { left == 0 or zone_has_loads(camp, plan, zone) }
 
     zone = camp.blocks[at].zone
     spec earlier = all_tanks
