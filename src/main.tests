@@ -1,10 +1,10 @@
 // These tests run the real main on a simulated machine.
 import server/scenarios { CommandResult, run_command }
-import ./helpers { hillside }
+import ./sample_camps { valley_and_ridge }
 import ./statements
 
 fn with_tool(scene: fn()) {
-  scenarios.run(main, autostart: false, files: [("camp", hillside)], scene)
+  scenarios.run(main, autostart: false, files: [("camp", valley_and_ridge)], scene)
 }
 
 test "a camp is read from a file or from standard input" with scenarios {
@@ -12,7 +12,7 @@ test "a camp is read from a file or from standard input" with scenarios {
     printed = run_command("camp")
     expect printed.exit_code == 0 and printed.stderr == ""
     expect printed.stdout.contains("a day in the long run")
-    expect run_command("-", input: hillside) == printed
+    expect run_command("-", input: valley_and_ridge) == printed
   })
 }
 
@@ -32,7 +32,7 @@ test "a failure prints one line, and no report" with scenarios {
       == CommandResult { exit_code: 2, stderr: "fair-hours: \"x\": no such file or folder\n" }
     expect run_command("-", input: "")
       == CommandResult { exit_code: 1, stderr: "fair-hours: there's no \"source\" line\n" }
-    expect run_command("-", input: "{hillside}\njunction j")
+    expect run_command("-", input: "{valley_and_ridge}\njunction j")
       == CommandResult { exit_code: 1, stderr: "fair-hours: line 7: from= is missing\n" }
 
     scenarios.write_file("binary", [u8(0xff)])
@@ -43,7 +43,7 @@ test "a failure prints one line, and no report" with scenarios {
 
 // Changes one byte of a valid file, or cuts the file off there.
 test "a damaged file is refused or reported on" (position: u16, new_byte: u8?) {
-  var bytes = concat([hillside, "\ntimetable t low=06:00-07:00 high=07:00-10:00"])
+  var bytes = concat([valley_and_ridge, "\ntimetable t low=06:00-07:00 high=07:00-10:00"])
   at = Int(position) % bytes.size
   if new_byte is some(byte) { bytes[at] = byte } else { bytes.truncate(at) }
 

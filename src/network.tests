@@ -1,4 +1,5 @@
 import random
+import ./helpers { spread }
 
 fn is_near(found: F64, expected: F64) -> Bool {
   (found - expected).abs() <= 1e-4 * expected.abs() + 1e-5
@@ -63,8 +64,6 @@ data PipeSize { length: F64, diameter: F64 }
 
 // A network with the plain numbers that it was made from.
 data Sample { network: Network, sizes: List<PipeSize>, ratings: List<F64> }
-
-fn spread(edit rng: random.Rng, low: F64, high: F64) -> F64 { low * (high / low).pow(rng.float()) }
 
 // Elevations are whole meters, so that they often tie with each other and with the source.
 fn sample(edit rng: random.Rng) -> Sample {

@@ -1,4 +1,4 @@
-import ./helpers { hillside }
+import ./sample_camps { valley_and_ridge }
 
 type Count = Int where 1 <= it <= 6
 
@@ -10,8 +10,8 @@ fn with_all_open(run: Simulation) -> Outcome {
 }
 
 test "in a small camp, the search does as well as trying every pair of turns" {
-  run = with_long_steps(hillside.replace("people=200", each("people=200", "people=900")))
-  found = improve(run, with_all_open(run), 1000) else panic("all open is poor on a hillside")
+  run = with_long_steps(valley_and_ridge.replace("people=200", each("people=200", "people=900")))
+  found = improve(run, with_all_open(run), 1000) else panic("all open leaves the ridge short")
   var turns = List<Turn>()
   for last in 0..4 {
     for first in 0..=last { turns.push(Turn { first, last }) }
@@ -26,21 +26,21 @@ test "in a small camp, the search does as well as trying every pair of turns" {
 }
 
 test "nothing is offered without tries, or if there's nothing to gain" {
-  run = with_long_steps(hillside)
+  run = with_long_steps(valley_and_ridge)
   expect improve(run, with_all_open(run), 0) is none
 
   other = with_long_steps(
     each(
-      hillside.replace("need=35", "need=1"),
-      hillside.replace("head=20", "head=0"),
-      hillside.replace("06:00-10:00", "06:00-07:00"),
+      valley_and_ridge.replace("need=35", "need=1"),
+      valley_and_ridge.replace("head=20", "head=0"),
+      valley_and_ridge.replace("06:00-10:00", "06:00-07:00"),
     )
   )
   expect improve(other, with_all_open(other), 100) is none
 }
 
 test "zones at about the same height are grouped" {
-  camp = camps.parse("{hillside}\nblock pond from=fork zone=wet elevation=1")
+  camp = camps.parse("{valley_and_ridge}\nblock pond from=fork zone=wet elevation=1")
   expect by_height(camp).map(turns => turns.map(turn => Int(turn.first))) == [[0, 3, 0], [0, 3, 2]]
 }
 
@@ -58,7 +58,7 @@ test "every change leaves each zone a turn within the pumping hours" (
 
 test "a timetable that only saves loads is offered" {
   run = with_long_steps(
-    "{hillside.replace("people=200", "people=400")}\ntankers loads=99 size=1000 at=12:00"
+    "{valley_and_ridge.replace("people=200", "people=400")}\ntankers loads=99 size=1000 at=12:00"
   )
   start = with_all_open(run)
   expect start.tanks.all(tank => tank.dry_minutes == 0)

@@ -1,26 +1,9 @@
 import random
-import ./helpers { hillside, simulation_of }
+import ./helpers { is_near, one_day, run_camp, simulation_of }
+import ./lone_block
 import ./model { Delivery, Model }
-
-const one_day = Period.first_days(1)
-
-// Runs the camp's first timetable.
-fn run_camp(text: Str, period: Period, step: StepMinutes = 5) -> Outcome {
-  camp = camps.parse(text)
-  Simulation(camp, period, step).run(camp.timetables[0])
-}
-
-fn is_near(found: Int, expected: Int, slack: Int) -> Bool { (found - expected).abs() <= slack }
-
-// Its pipe loses next to nothing, so 10 L a minute come in. The household draws 1 L a minute.
-fn one_household(hours: Str, tank: Int) -> Text {
-  """
-    source tower head=10
-    pumping {hours} slot=1
-    usage 1{",1".repeat(23)}
-    block A from=tower length=1 diameter=500 elevation=0 zone=z households=1 people=2 need=720 tank={tank}
-    timetable t z={hours}
-    """
+import ./sample_camps {
+  camp_below, extreme, extreme_camp, one_household, random_camp, rounded_spread, valley_and_ridge,
 }
 
 test "a day matches a calculation by hand, even if the slots cut across the steps" {
@@ -72,28 +55,6 @@ test "a high block gets nothing until the low one has filled" {
   expect high_block_gets[0] == 0 and high_block_gets[1] > 5_000_000
 }
 
-// A slow model of a block with its own pipe from the source, which shares no code with the real
-// one. It goes a minute at a time, and returns the liters used and the dry minutes in one day.
-fn lone_block(lift: F64, length: F64, tank: F64, opens: Int, shuts: Int) -> (F64, Int) {
-  var low = 0.0, high = 1.0  // In cubic meters a second.
-  for _ in 0..60 {
-    flow = (low + high) / 2.0
-    in_pipe = 10.67 * length * (flow / 140.0).pow(1.852) / 0.025.pow(4.87)
-    in_inlets = 10.0 * (flow * 60_000.0 / 5.0 / 10.0).powi(2)
-    if lift + in_pipe + in_inlets < 20.0 { low = flow } else { high = flow }
-  }
-
-  var level = 0.0, used = 0.0, dry = 0
-  for minute in 0..1440 {
-    if opens * 60 <= minute < shuts * 60 { level += low * 60_000.0 }
-    if level < 2.0 { dry += 1 }
-    used += min(level, 2.0)
-    level = min(max(level - 2.0, 0.0), 5.0 * tank)
-  }
-
-  (used, dry)
-}
-
 test "blocks with their own pipes match the model" (seed: u32) {
   var rng = random.new(seed), expected = List<(F64, Int)>(), hours = ""
   var text = """
@@ -109,7 +70,7 @@ test "blocks with their own pipes match the model" (seed: u32) {
     shuts = rng.between(opens + 1, 12)
     text += "\nblock b{at} zone=z{at} height={lift} length={length} tank={tank}"
     hours += " z{at}={opens}:00-{shuts}:00"
-    expected.push(lone_block(F64(lift), F64(length), F64(tank), opens, shuts))
+    expected.push(lone_block.first_day(F64(lift), F64(length), F64(tank), opens, shuts))
   }
 
   outcome = run_camp("{text}\ntimetable t{hours}", one_day, step: 1)
@@ -173,22 +134,6 @@ test "so do blocks that send the rest on to their neighbors" (seed: u32) {
   }))
 }
 
-// Returns the file of a camp, and the highest ground on the way to each of its blocks.
-fn random_camp(seed: Int) -> (Text, List<Int>) {
-  var rng = random.new(seed), highest: List<Int> = [0]
-  var text = "source n0 head=30 max_flow={rng.between(1, 40)}\npumping 22:00-04:00 slot=45"
-  for at in 1..=rng.between(2, 12) {
-    (from, elevation) = (rng.below(at), rng.between(0, 32))
-    highest.push(max(highest[from], elevation))
-    text += "\nblock n{at} from=n{from} zone=z{at % 2} elevation={elevation} need=35"
-    text += " length={rng.between(1, 900)} diameter={rng.between(20, 200)}"
-    text += " tank={rng.below(900)}"
-    text += " households={rng.between(1, 90)} people={rng.between(1, 500)}"
-  }
-
-  ("{text}\ntimetable t z0=22:00-01:45 z1=00:15-04:00", copy highest[1..])
-}
-
 test "in any network, volumes balance and no water runs uphill" (seed: u32, step: StepMinutes) {
   (text, highest) = random_camp(seed)
   for period in [Period.settled, Period.first_days(2)] {
@@ -250,25 +195,6 @@ test "the flows settle when a wide pipe crosses a rise just below a high source"
     == [true, false, true]
 }
 
-// A value from anywhere in a range, with each power of ten as likely as another.
-fn spread(edit rng: random.Rng, low: F64, high: F64) -> F64 {
-  (low * (high / low).pow(rng.float())).round_to(6)
-}
-
-// The seed gives the camp's shape, with ground from a micrometer to 100 m below the source.
-fn camp_below(head: F64, seed: Int) -> Text {
-  var rng = random.new(seed), text = "pumping 06:00-18:00\nsource n0 head={head}"
-  for at in 1..=rng.between(2, 6) {
-    text += "\nblock n{at} from=n{rng.below(at)} zone=z"
-    text += " elevation={head - spread(edit rng, 1e-6, 100.0)}"
-    text += " length={spread(edit rng, 0.1, 1e5)} diameter={spread(edit rng, 5.0, 5000.0)}"
-    text += " need={spread(edit rng, 0.1, 1000.0)} tank={spread(edit rng, 0.001, 1e5)}"
-    text += " households={10.pow(rng.below(6))} people={10.pow(rng.below(6))}"
-  }
-
-  "{text}\ntimetable t z=06:00-18:00"
-}
-
 test "a camp settles on the same answer at any height above the sea" (seed: u32) {
   expect run_camp(camp_below(each(-400.0, 672.3, 9000.0), seed), :settled, step: 60)
     == run_camp(camp_below(0.0, seed), :settled, step: 60)
@@ -276,33 +202,10 @@ test "a camp settles on the same answer at any height above the sea" (seed: u32)
 
 test "a run may be off by half a milliliter for each block and step of pumping, and no more" {
   // There are 2 blocks, and 48 steps of pumping on each of 3 days.
-  run = simulation_of(hillside, :first_days(3))
+  run = simulation_of(valley_and_ridge, :first_days(3))
   sign = each(1, -1)
   expect run.check_balance(run.steps, 1000, 1000 + sign * 144) succeeds
   expect run.check_balance(run.steps, 1000, 1000 + sign * 145) fails Unbalanced {}
-}
-
-// A value at or near one end of a field's range, or a usual one.
-fn extreme(edit rng: random.Rng, name: Str, values: [Str]) -> Text {
-  " {name}={values[rng.below(values.size)]}"
-}
-
-fn extreme_camp(edit rng: random.Rng) -> Text {
-  var text = "pumping 06:00-08:00\nsource n0 head=9000"
-  text += extreme(edit rng, "max_flow", ["0.001", "10", "100000"])
-  for at in 1..=rng.between(1, 6) {
-    text += "\nblock n{at} from=n{rng.below(at)} zone=z"
-    text += extreme(edit rng, "elevation", ["-1000", "8990", "8999.999999", "8999.999999999"])
-    text += extreme(edit rng, "length", ["0.1", "100", "100000"])
-    text += extreme(edit rng, "diameter", ["5", "100", "5000"])
-    text += extreme(edit rng, "households", ["1", "50", "100000"])
-    text += extreme(edit rng, "people", ["1", "300", "100000"])
-    text += extreme(edit rng, "need", ["0.1", "35", "1000"])
-    text += extreme(edit rng, "tank", ["0", "1000", "100000"])
-    text += extreme(edit rng, "inlet", ["0.1", "10", "10000"])
-  }
-
-  "{text}\ntimetable t z=06:00-08:00"
 }
 
 test "volumes balance at the ends of every range" (seed: u32, period: Period) {
@@ -580,7 +483,7 @@ test "blocks settle, though one load fills them one after another" {
 }
 
 // Liters a day, from a cupful to a tankful.
-fn drawn_spare(edit rng: random.Rng) -> F64 { spread(edit rng, 0.2, 200.0) }
+fn drawn_spare(edit rng: random.Rng) -> F64 { rounded_spread(edit rng, 0.2, 200.0) }
 
 // Any block can take all of the pump's flow, and its tanks hold several days' need. So while one is
 // short, the pump never slows and nothing is returned.
@@ -591,7 +494,7 @@ test "a camp whose water only just meets its need, or only just fails to, uses a
   for at in 0..rng.between(2, 8) {
     people = rng.between(100, 600)
     blocks += "\nblock n{at} people={people} elevation={rng.below(20)}"
-    blocks += " tank={spread(edit rng, 1000.0, 1e5)}"
+    blocks += " tank={rounded_spread(edit rng, 1000.0, 1e5)}"
     need += 35 * people
   }
 
@@ -688,7 +591,7 @@ test "a small block gets all that any chain of larger ones has to spare" (seed: 
 
   var hours = "last=12:00-13:00"
   for at in 0..zones {
-    tank = (F64(36 * people) + F64(spare) * spread(edit rng, 0.1, 10.0)) / 100.0
+    tank = (F64(36 * people) + F64(spare) * rounded_spread(edit rng, 0.1, 10.0)) / 100.0
     text += "\nblock first{at} zone=z{at} tank={tank} elevation={if at == zones - 1 { 70 } else { 25 + 5 * at }}"
     text += "\nblock second{at} zone=z{at} tank={tank} elevation={15 - 3 * at}"
     hours += " z{at}={12 + at}:00-{min(14 + at, 12 + zones)}:00"
@@ -701,14 +604,14 @@ test "a small block gets all that any chain of larger ones has to spare" (seed: 
 test "so it does by pipe alone, however large its neighbor is" (seed: u32) {
   var rng = random.new(seed)
   people = 10.pow(rng.between(1, 5))
-  spare = spread(edit rng, 0.1, 35.0)
+  spare = rounded_spread(edit rng, 0.1, 35.0)
   text = """
     pumping 23:00-24:00
     source tower head=60 max_flow={(F64(35 * people) + spare) / 3600.0}
     usage 1{",1".repeat(22)},0
     default from=tower length=10 diameter=1000 zone=z need=35 inlet=10000
     block small elevation=20 households=1 people=1 tank=100
-    default tank={(F64(35 * people) + spare * spread(edit rng, 0.1, 10.0)) / 100.0}
+    default tank={(F64(35 * people) + spare * rounded_spread(edit rng, 0.1, 10.0)) / 100.0}
     block large elevation=0 households=100 people={people}
     timetable t z=23:00-24:00
     """
