@@ -1,5 +1,6 @@
 import random
-import ./helpers { spread }
+import ./helpers { one_day, run_camp, spread }
+import ./sample_camps { camp_below }
 
 fn is_near(found: F64, expected: F64) -> Bool {
   (found - expected).abs() <= 1e-4 * expected.abs() + 1e-5
@@ -154,4 +155,59 @@ test "an outlet is within reach if water comes out when it's the only one open" 
     limits = List.filled_by(drawn.outlets.size, other => if other == at { 1.0 } else { 0.0 })
     expect drawn.can_reach(outlet) == (drawn.solve(limits, drawn.at_rest()).source > 0.0)
   }
+}
+
+// Whole camps that are hard on the solver
+
+test "the flows settle when a pipe's is at the very edge of a trickle" {
+  text = """
+    pumping 06:00-08:00
+    source n0 head=9000 max_flow=0.001
+    default zone=z elevation=8990 people=300 need=1000 tank=1000 inlet=0.1
+    block n1 from=n0 length=100000 diameter=5 households=100000 people=100000
+    block n2 from=n0 length=0.1 diameter=100 households=50
+    block n3 from=n2 length=100 diameter=5000 households=1 people=1 tank=0 inlet=10 elevation=-1000
+    block n4 from=n1 length=0.1 diameter=5 households=100000 need=35 tank=0
+    block n5 from=n3 length=100 diameter=5000 households=50 need=0.1 inlet=10000
+    timetable t z=06:00-08:00
+    """
+
+  expect run_camp(text, one_day, step: 60).tanks.map(tank => tank.received) == [0, 0, 7200, 0, 0]
+}
+
+test "the flows settle when a rise is a hair below the source" {
+  text = """
+    pumping 06:00-08:00
+    source n0 head=9000 max_flow=19769.696
+    default zone=z elevation=8999 households=1 people=1 need=35 tank=1000
+    block n1 from=n0 length=12941.958 diameter=52.356 households=100000 inlet=891.251
+    default people=300 elevation=8999.999999999998
+    block n2 from=n0 length=0.121 diameter=2648.317 inlet=1023.293
+    block n3 from=n2 length=0.134 diameter=190.533 elevation=8998 people=1 tank=0 inlet=30.2
+    block n4 from=n3 length=44.259 diameter=396.251 elevation=8999 inlet=0.376
+    timetable t z=06:00-08:00
+    """
+
+  is_fed = run_camp(text, one_day, step: 60).tanks.map(tank => tank.received > 0)
+  expect is_fed == [true, false, false, false]
+}
+
+test "the flows settle when a wide pipe crosses a rise just below a high source" {
+  text = """
+    pumping 07:30-21:00 slot=30
+    source n0 head=9000
+    default zone=z need=1000
+    block n1 from=n0 elevation=8000 length=6000 diameter=600 smoothness=40 households=100000 people=400 need=3.73 tank=1000
+    block n2 from=n1 elevation=8999.999998 length=0.4 diameter=5000 households=5000 people=600 tank=100000
+    block n3 from=n2 elevation=8990 length=0.2 diameter=5 households=20 people=1 tank=0
+    timetable t z=07:30-21:00
+    """
+
+  expect run_camp(text, :settled, step: 30).tanks.map(tank => tank.received > 0)
+    == [true, false, true]
+}
+
+test "a camp settles on the same answer at any height above the sea" (seed: u32) {
+  expect run_camp(camp_below(each(-400.0, 672.3, 9000.0), seed), :settled, step: 60)
+    == run_camp(camp_below(0.0, seed), :settled, step: 60)
 }

@@ -1,4 +1,10 @@
+import random
 import ./camps
+import ./clock
+import ./helpers { run_camp }
+import ./sample_camps { one_household, random_camp }
+import ./simulation { Period }
+import ./steps { StepMinutes }
 
 // Unloads 100 L for each load into empty tanks of 150 L, and returns the liters that each then
 // holds. The first three blocks are in one zone, and the last is in another.
@@ -39,4 +45,40 @@ test "what several blocks have left over is added up" {
 test "water never leaves its zone" {
   expect levels_after([9, 0, 0, 0], [3, 0, 1, 2]) == [150, 150, 150, 0]
   expect levels_after([0, 0, 0, 9], [3, 0, 1, 2]) == [0, 0, 0, 150]
+}
+
+test "a block that the pipes serve fully takes its turn, and then draws less from them" {
+  // A has drawn 120 L from its full tank when the load comes, and B has room for 100 L of that
+  // load.
+  text = """
+    {one_household("00:00-10:00", 1000)}
+    block B from=A length=1 diameter=50 elevation=20 zone=z households=1 people=1 need=500 tank=100
+    tankers loads=1 size=500 at=12:00 rest=zone
+    """
+
+  outcome = run_camp(text, :settled)
+  expect outcome.tanks.map(tank => tank.from_neighbors) == [120_000, 0]
+  expect (outcome.pumped, outcome.returned()) == (1_320_000, 280_000)
+}
+
+test "in any network, each zone's trucked water is counted once, and stays off bad roads" (
+  seed: u32,
+  step: StepMinutes,
+) {
+  var rng = random.new(seed)
+  time = clock.time_text((22 * 60 + rng.below(8 * 60)) % 1440)
+  line = "tankers loads={rng.between(1, 6)} size={rng.between(500, 50_000)} at={time} rest=zone"
+  text = "{random_camp(seed).0.replace("block n2 ", "block n2 road=no ")}\n{line}"
+  blocks = camps.parse(text).blocks
+  for period in [Period.settled, Period.first_days(3)] {
+    outcome = run_camp(text, period, step)
+    var unaccounted = [0, 0]
+    for at, tank in outcome.tanks {
+      kept = tank.used + tank.level - tank.opening - tank.received
+      unaccounted[blocks[at].zone] += tank.trucked - kept
+      expect blocks[at].has_road or kept == 0
+    }
+
+    expect unaccounted.all(volume => volume >= 0) and unaccounted.sum() == outcome.returned()
+  }
 }
