@@ -7,6 +7,26 @@ fn with_tool(scene: fn()) {
   scenarios.run(main, autostart: false, files: [("camp", valley_and_ridge)], scene)
 }
 
+const small_pump = """
+  pumping 06:00-08:00
+  source S head=50 max_flow=0.5
+  usage 1,1,1,1,1,1,1,1,1,1,1,1,1,1,1,1,1,1,1,1,1,1,1,1
+  default from=S length=10 diameter=100 households=10 tank=1000 need=24 zone=z
+  """
+
+fn expect_printed(options: Str, camp: Str, report_text: Str) {
+  with_tool(() => {
+    expect run_command("- {options}", input: "{camp}\n")
+      == CommandResult { exit_code: 0, stdout: "{report_text}\n" }
+  })
+}
+
+fn expect_report(options: Str, lines: Str, report_text: Str) {
+  expect_printed(options, "{small_pump}\n{lines}", report_text)
+}
+
+// The command line
+
 test "a camp is read from a file or from standard input" with scenarios {
   with_tool(() => {
     printed = run_command("camp")
@@ -25,6 +45,15 @@ test "the options set the period" with scenarios {
     }
   })
 }
+
+test "the search's timetable is listed only if it's the fairest" with scenarios {
+  with_tool(() => {
+    expect run_command("camp").stdout.contains("1. best found")
+    expect not run_command("camp --tries 0").stdout.contains("best found")
+  })
+}
+
+// Mistakes
 
 test "a failure prints one line, and no report" with scenarios {
   with_tool(() => {
@@ -53,30 +82,215 @@ test "a damaged file is refused or reported on" (position: u16, new_byte: u8?) {
     .contains("Water balance")
 }
 
-test "the search's timetable is listed only if it's the fairest" with scenarios {
+test "a step that's too long is refused" with scenarios {
   with_tool(() => {
-    expect run_command("camp").stdout.contains("1. best found")
-    expect not run_command("camp --tries 0").stdout.contains("best found")
+    expect run_command("- --step 61", input: "{small_pump}\nblock A elevation=0 people=50\n")
+      == CommandResult { exit_code: 2, stderr: "fair-hours: --step must be 1 to 60 (see --help)\n" }
   })
 }
 
-const small_pump = """
-  pumping 06:00-08:00
-  source S head=50 max_flow=0.5
-  usage 1,1,1,1,1,1,1,1,1,1,1,1,1,1,1,1,1,1,1,1,1,1,1,1
-  default from=S length=10 diameter=100 households=10 tank=1000 need=24 zone=z
-  """
+test "a timetable with half a slot is refused" with scenarios {
+  lines = """
+    block L zone=low elevation=0 people=50
+    block H zone=high elevation=20 people=100
+    timetable mine low=06:00-06:30 high=07:00-08:00
+    """
 
-fn expect_printed(options: Str, camp: Str, report_text: Str) {
   with_tool(() => {
-    expect run_command("- {options}", input: "{camp}\n")
-      == CommandResult { exit_code: 0, stdout: "{report_text}\n" }
+    expect run_command("-", input: "{small_pump}\n{lines}\n") == CommandResult {
+      exit_code: 1,
+      stderr: "fair-hours: line 7: 06:00-06:30 isn't made of whole 60-minute slots\n",
+    }
   })
 }
 
-fn expect_report(options: Str, lines: Str, report_text: Str) {
-  expect_printed(options, "{small_pump}\n{lines}", report_text)
+test "a mistake in the tankers line is reported with its line" with scenarios {
+  with_tool(() => {
+    lines = "block A elevation=0 people=50\ntankers loads=2 size=1000 at=24:00\n"
+    expect run_command("-", input: "{small_pump}\n{lines}") == CommandResult {
+      exit_code: 1,
+      stderr: "fair-hours: line 6: at must be a time from 00:00 to 23:59, not \"24:00\"\n",
+    }
+  })
 }
+
+test "an unknown place for the rest of a load is reported with its line" with scenarios {
+  lines = """
+    tankers loads=1 size=3000 at=15:00 rest=camp
+    block B elevation=60 people=50
+    block C elevation=60 people=100
+    """
+
+  with_tool(() => {
+    expect run_command("- --tries 0", input: "{small_pump}\n{lines}\n") == CommandResult {
+      exit_code: 1,
+      stderr: "fair-hours: line 5: rest must be zone or return, not \"camp\"\n",
+    }
+  })
+}
+
+// Pipes and timetables
+
+test "turns go through the pumping hours as they're written, even past midnight" with scenarios {
+  camp = """
+    pumping 23:00-01:00,12:00-13:00 slot=30
+    source S head=50 max_flow=0.5
+    usage 1,1,1,1,1,1,1,1,1,1,1,1,1,1,1,1,1,1,1,1,1,1,1,1
+    default from=S length=10 diameter=100 households=10 tank=1000 need=24 zone=z
+    block L zone=low elevation=0 people=200
+    block H zone=high elevation=20 people=100
+    """
+
+  expect_printed("--tries 0", camp, """
+    300 people in 2 blocks and 2 zones.
+    The pump runs 23:00-01:00,12:00-13:00, in slots of 30 minutes.
+    Figures are for a day in the long run, once the tanks have settled.
+
+    Timetables, fairest first
+                      Worst block  Worst block  Worst block  Blocks  Whole camp
+    Timetable            need met     L/person    dry hours   short    L/person
+    1. turns by need        75.0%         18.0          6.0       2        18.0
+    2. equal turns          56.2%         13.5         10.5       1        17.0
+    3. all open             25.0%          6.0         18.0       1        18.0
+
+    Valve hours
+    Zone  1. turns by need  2. equal turns           3. all open
+    low   23:00-01:00       23:00-00:30              23:00-01:00,12:00-13:00
+    high  12:00-13:00       00:30-01:00,12:00-13:00  23:00-01:00,12:00-13:00
+
+    Liters per person and dry hours (* marks the worst served, if it goes short)
+                         Need  1. turns by need  2. equal turns    3. all open
+    Block  Zone  People   L/p        L/p  dry h      L/p  dry h     L/p  dry h
+    L      low      200  24.0       18.0*   6.0     13.5*  10.5    24.0    0.0
+    H      high     100  24.0       18.0*   6.0     24.0    0.0     6.0*  18.0
+
+    Water balance, in liters over 1 day
+    Timetable            Pumped       Used  Added to tanks  Rounding
+    1. turns by need  5,400.000  5,400.000           0.000     0.000
+    2. equal turns    5,100.000  5,100.000           0.000     0.000
+    3. all open       5,400.000  5,400.000           0.000     0.000
+    """)
+}
+
+test "a rise, a high inlet and a lack of tanks each leave a block short" with scenarios {
+  lines = """
+    junction ridge elevation=50
+    block behind from=ridge elevation=0 people=50
+    block roof elevation=48 height=2 people=50
+    block taps elevation=0 tank=0 people=100
+    block tanks from=taps elevation=0 people=50
+    """
+
+  expect_report("--tries 0", lines, """
+    250 people in 4 blocks and 1 zone.
+    The pump runs 06:00-08:00, in slots of 60 minutes.
+    Figures are for a day in the long run, once the tanks have settled.
+
+    Timetables, fairest first
+                 Worst block  Worst block  Worst block  Blocks  Whole camp
+    Timetable       need met     L/person    dry hours   short    L/person
+    1. all open         0.0%          0.0         24.0       3         5.6
+
+    Valve hours
+    Zone  1. all open
+    z     06:00-08:00
+
+    Liters per person and dry hours (* marks the worst served, if it goes short)
+                          Need    1. all open
+    Block   Zone  People   L/p     L/p  dry h
+    behind  z         50  24.0     0.0*  24.0  source too low
+    roof    z         50  24.0     0.0*  24.0  source too low
+    taps    z        100  24.0     2.0   22.0
+    tanks   z         50  24.0    24.0    0.0
+
+    Water balance, in liters over 1 day
+    Timetable       Pumped       Used  Added to tanks  Rounding
+    1. all open  1,400.000  1,400.000           0.000     0.000
+    """)
+}
+
+test "zones share slots when there are more zones than slots" with scenarios {
+  lines = """
+    block A zone=a elevation=0 people=50
+    block B zone=b elevation=15 people=50
+    block C zone=c elevation=30 people=100
+    """
+
+  expect_report("--tries 0", lines, """
+    200 people in 3 blocks and 3 zones.
+    The pump runs 06:00-08:00, in slots of 60 minutes.
+    Figures are for a day in the long run, once the tanks have settled.
+
+    Timetables, fairest first
+                    Worst block  Worst block  Worst block  Blocks  Whole camp
+    Timetable          need met     L/person    dry hours   short    L/person
+    1. all open           50.0%         12.0         12.0       1        18.0
+    2. equal turns        50.0%         12.0         12.0       2        18.0
+
+    Valve hours
+    Zone  1. all open  2. equal turns
+    a     06:00-08:00  06:00-07:00
+    b     06:00-08:00  06:00-07:00
+    c     06:00-08:00  07:00-08:00
+
+    Liters per person and dry hours (* marks the worst served, if it goes short)
+                         Need    1. all open  2. equal turns
+    Block  Zone  People   L/p     L/p  dry h      L/p  dry h
+    A      a         50  24.0    24.0    0.0     24.0    0.0
+    B      b         50  24.0    24.0    0.0     12.0*  12.0
+    C      c        100  24.0    12.0*  12.0     18.0    6.0
+
+    Water balance, in liters over 1 day
+    Timetable          Pumped       Used  Added to tanks  Rounding
+    1. all open     3,600.000  3,600.000           0.000     0.000
+    2. equal turns  3,600.000  3,600.000           0.000     0.000
+    """)
+}
+
+test "the search finds the one fairest timetable" with scenarios {
+  camp = """
+    pumping 06:00-08:00,18:00-19:00
+    source S head=50 max_flow=0.5
+    usage 1,1,1,1,1,1,1,1,1,1,1,1,1,1,1,1,1,1,1,1,1,1,1,1
+    default from=S length=10 diameter=100 households=10 tank=1000 need=24 zone=z
+    block L zone=low elevation=0 people=100 tank=150
+    block H zone=high elevation=20 people=200
+    """
+
+  expect_printed("", camp, """
+    300 people in 2 blocks and 2 zones.
+    The pump runs 06:00-08:00,18:00-19:00, in slots of 60 minutes.
+    Figures are for a day in the long run, once the tanks have settled.
+
+    Timetables, fairest first
+                      Worst block  Worst block  Worst block  Blocks  Whole camp
+    Timetable            need met     L/person    dry hours   short    L/person
+    1. best found           70.8%         17.0          7.0       2        18.0
+    2. turns by need        66.6%         16.0          8.0       2        17.3
+    3. all open             62.5%         15.0          9.0       1        18.0
+    4. equal turns          37.5%          9.0         15.0       2        11.7
+
+    Valve hours
+    Zone  1. best found            2. turns by need         3. all open              4. equal turns
+    low   06:00-08:00              06:00-07:00              06:00-08:00,18:00-19:00  06:00-08:00
+    high  06:00-08:00,18:00-19:00  07:00-08:00,18:00-19:00  06:00-08:00,18:00-19:00  18:00-19:00
+
+    Liters per person and dry hours (* marks the worst served, if it goes short)
+                         Need  1. best found  2. turns by need    3. all open  4. equal turns
+    Block  Zone  People   L/p     L/p  dry h        L/p  dry h     L/p  dry h      L/p  dry h
+    L      low      100  24.0    17.0*   7.0       16.0*   8.0    24.0    0.0     17.0    7.0
+    H      high     200  24.0    18.5    5.5       18.0    6.0    15.0*   9.0      9.0*  15.0
+
+    Water balance, in liters over 1 day
+    Timetable            Pumped       Used  Added to tanks  Rounding
+    1. best found     5,400.000  5,400.000           0.000     0.000
+    2. turns by need  5,200.000  5,200.000           0.000     0.000
+    3. all open       5,400.000  5,400.000           0.000     0.000
+    4. equal turns    3,500.000  3,500.000           0.000     0.000
+    """)
+}
+
+// Tankers
 
 test "blocks that the pipes can't reach share the loads" with scenarios {
   lines = """
@@ -333,30 +547,81 @@ test "with no loads to send, the report still says how many are wanted" with sce
     """)
 }
 
-test "a mistake in the tankers line is reported with its line" with scenarios {
-  with_tool(() => {
-    lines = "block A elevation=0 people=50\ntankers loads=2 size=1000 at=24:00\n"
-    expect run_command("-", input: "{small_pump}\n{lines}") == CommandResult {
-      exit_code: 1,
-      stderr: "fair-hours: line 6: at must be a time from 00:00 to 23:59, not \"24:00\"\n",
-    }
-  })
-}
-
-test "so is an unknown place for the rest of a load" with scenarios {
+test "loads that come partway through a step of pumping cut it in two" with scenarios {
   lines = """
-    tankers loads=1 size=3000 at=15:00 rest=camp
+    block A elevation=0 people=200 tank=100
     block B elevation=60 people=50
-    block C elevation=60 people=100
+    tankers loads=2 size=600 at=06:30
     """
 
-  with_tool(() => {
-    expect run_command("- --tries 0", input: "{small_pump}\n{lines}\n") == CommandResult {
-      exit_code: 1,
-      stderr: "fair-hours: line 5: rest must be zone or return, not \"camp\"\n",
-    }
-  })
+  expect_report("--tries 0 --step 60 --from-empty 1", lines, """
+    250 people in 2 blocks and 1 zone.
+    The pump runs 06:00-08:00, in slots of 60 minutes.
+    Tankers bring up to 2 loads of 600 L at 06:30.
+    Figures are for an average day in the first 1 day from empty tanks.
+
+    Timetables, fairest first
+                 Worst block  Worst block  Worst block  Blocks  Whole camp  Loads   Loads
+    Timetable       need met     L/person    dry hours   short    L/person   sent  wanted
+    1. all open        29.1%          7.0         17.0       2         8.0      2       4
+
+    Valve hours
+    Zone  1. all open
+    z     06:00-08:00
+
+    Liters per person and dry hours (* marks the worst served, if it goes short)
+                         Need           1. all open
+    Block  Zone  People   L/p     L/p  dry h  loads
+    A      z        200  24.0     7.0*  17.0      1
+    B      z         50  24.0    12.0   12.5      1  source too low
+
+    Water balance, in liters over 1 day
+    Timetable       Pumped    Trucked  Returned       Used  Added to tanks  Rounding
+    1. all open  1,200.000  1,200.000   400.000  2,000.000           0.000     0.000
+    """)
 }
+
+test "a step stays whole if cutting it for the loads would cost a block water" with scenarios {
+  camp = """
+    pumping 06:00-07:00
+    source S head=50 max_flow=0.5
+    usage 1,1,1,1,1,1,1,1,1,1,1,1,1,1,1,1,1,1,1,1,1,1,1,1
+    default from=S length=10 diameter=100 households=10 tank=1000 need=24 zone=z
+    block low elevation=0 people=50 tank=130 road=no
+    block taps elevation=20 people=100 tank=0
+    block far elevation=60 people=100
+    tankers loads=1 size=2000 at=06:30
+    """
+
+  expect_printed("--tries 0 --step 60 --from-empty 1", camp, """
+    250 people in 3 blocks and 1 zone.
+    The pump runs 06:00-07:00, in slots of 60 minutes.
+    Tankers bring up to 1 load of 2,000 L at 06:30.
+    Figures are for an average day in the first 1 day from empty tanks.
+
+    Timetables, fairest first
+                 Worst block  Worst block  Worst block  Blocks  Whole camp  Loads   Loads
+    Timetable       need met     L/person    dry hours   short    L/person   sent  wanted
+    1. all open         4.1%          1.0         23.0       3        11.2      1       2
+
+    Valve hours
+    Zone  1. all open
+    z     06:00-07:00
+
+    Liters per person and dry hours (* marks the worst served, if it goes short)
+                         Need           1. all open
+    Block  Zone  People   L/p     L/p  dry h  loads
+    low    z         50  24.0    18.0    6.0      0
+    taps   z        100  24.0     1.0*  23.0      0
+    far    z        100  24.0    18.0    6.0      1  source too low
+
+    Water balance, in liters over 1 day
+    Timetable       Pumped    Trucked  Returned       Used  Added to tanks  Rounding
+    1. all open  1,450.000  2,000.000     0.000  2,800.000         650.000     0.000
+    """)
+}
+
+// Sending the rest on
 
 test "the rest of a load goes on to a neighbor" with scenarios {
   lines = """
@@ -393,7 +658,7 @@ test "the rest of a load goes on to a neighbor" with scenarios {
     """)
 }
 
-test "with rest=return it goes back" with scenarios {
+test "with rest=return, the rest of a load goes back" with scenarios {
   lines = """
     tankers loads=1 size=3000 at=15:00 rest=return
     block B elevation=60 people=50
@@ -583,6 +848,78 @@ test "the rest is sent on from the first day, and fills tanks over the days" wit
     """)
 }
 
+test "a block with no road gets none of what's sent on" with scenarios {
+  lines = """
+    tankers loads=1 size=3000 at=15:00 rest=zone
+    block B elevation=60 people=50 road=no
+    block C elevation=60 people=100
+    """
+
+  expect_report("--tries 0", lines, """
+    150 people in 2 blocks and 1 zone.
+    The pump runs 06:00-08:00, in slots of 60 minutes.
+    Tankers bring up to 1 load of 3,000 L at 15:00.
+    What does not fit is sent on within the zone.
+    Figures are for a day in the long run, once the tanks have settled.
+
+    Timetables, fairest first
+                 Worst block  Worst block  Worst block  Blocks  Whole camp  Loads   Loads
+    Timetable       need met     L/person    dry hours   short    L/person   sent  wanted
+    1. all open         0.0%          0.0         24.0       1        16.0      1       1
+
+    Valve hours
+    Zone  1. all open
+    z     06:00-08:00
+
+    Liters per person and dry hours (* marks the worst served, if it goes short)
+                         Need           1. all open
+    Block  Zone  People   L/p     L/p  dry h  loads
+    B      z         50  24.0     0.0*  24.0      0  source too low
+    C      z        100  24.0    24.0    0.0      1  source too low
+
+    Water balance, in liters over 1 day
+    Timetable    Pumped    Trucked  Returned       Used  Added to tanks  Rounding
+    1. all open   0.000  3,000.000   600.000  2,400.000           0.000     0.000
+    """)
+}
+
+test "a block that the pipes serve fully takes its turn at what's sent on" with scenarios {
+  lines = """
+    tankers loads=1 size=3000 at=15:00 rest=zone
+    block A elevation=0 people=100
+    block C elevation=60 people=100
+    """
+
+  expect_report("--tries 0", lines, """
+    200 people in 2 blocks and 1 zone.
+    The pump runs 06:00-08:00, in slots of 60 minutes.
+    Tankers bring up to 1 load of 3,000 L at 15:00.
+    What does not fit is sent on within the zone.
+    Figures are for a day in the long run, once the tanks have settled.
+
+    Timetables, fairest first
+                 Worst block  Worst block  Worst block  Blocks  Whole camp  Loads   Loads
+    Timetable       need met     L/person    dry hours   short    L/person   sent  wanted
+    1. all open       100.0%         24.0          0.0       0        24.0      1       1
+
+    Valve hours
+    Zone  1. all open
+    z     06:00-08:00
+
+    Liters per person and dry hours (* marks the worst served, if it goes short)
+                         Need           1. all open
+    Block  Zone  People   L/p     L/p  dry h  loads
+    A      z        100  24.0    24.0    0.0      0
+    C      z        100  24.0    24.0    0.0      1  source too low
+
+    Water balance, in liters over 1 day
+    Timetable       Pumped    Trucked  Returned       Used  Added to tanks  Rounding
+    1. all open  1,800.000  3,000.000     0.000  4,800.000           0.000     0.000
+    """)
+}
+
+// The long run, with little to spare
+
 test "a camp with a few liters a day to spare meets every need, and returns them" with scenarios {
   (options, max_flow, spare) = each(
     ("", "1.389", "1.600"),
@@ -664,7 +1001,8 @@ test "a small block gets what a large one has to spare, once that one's tanks ar
     """)
 }
 
-test "so it does at the end of a chain of large blocks, and the ranking follows" with scenarios {
+test "a small block gets what a chain of large ones has to spare, and the ranking follows"
+    with scenarios {
   camp = """
     pumping 06:00-08:00
     source tower head=60 max_flow=20
@@ -714,329 +1052,4 @@ test "so it does at the end of a chain of large blocks, and the ranking follows"
     2. mine         144,000.000  144,006.000     0.000  288,006.000           0.000     0.000
     3. all open     144,000.000  144,006.000     0.000  288,006.000           0.000     0.000
     """)
-}
-
-test "a block with no road gets none of what's sent on" with scenarios {
-  lines = """
-    tankers loads=1 size=3000 at=15:00 rest=zone
-    block B elevation=60 people=50 road=no
-    block C elevation=60 people=100
-    """
-
-  expect_report("--tries 0", lines, """
-    150 people in 2 blocks and 1 zone.
-    The pump runs 06:00-08:00, in slots of 60 minutes.
-    Tankers bring up to 1 load of 3,000 L at 15:00.
-    What does not fit is sent on within the zone.
-    Figures are for a day in the long run, once the tanks have settled.
-
-    Timetables, fairest first
-                 Worst block  Worst block  Worst block  Blocks  Whole camp  Loads   Loads
-    Timetable       need met     L/person    dry hours   short    L/person   sent  wanted
-    1. all open         0.0%          0.0         24.0       1        16.0      1       1
-
-    Valve hours
-    Zone  1. all open
-    z     06:00-08:00
-
-    Liters per person and dry hours (* marks the worst served, if it goes short)
-                         Need           1. all open
-    Block  Zone  People   L/p     L/p  dry h  loads
-    B      z         50  24.0     0.0*  24.0      0  source too low
-    C      z        100  24.0    24.0    0.0      1  source too low
-
-    Water balance, in liters over 1 day
-    Timetable    Pumped    Trucked  Returned       Used  Added to tanks  Rounding
-    1. all open   0.000  3,000.000   600.000  2,400.000           0.000     0.000
-    """)
-}
-
-test "a block that the pipes serve fully takes its turn at what's sent on" with scenarios {
-  lines = """
-    tankers loads=1 size=3000 at=15:00 rest=zone
-    block A elevation=0 people=100
-    block C elevation=60 people=100
-    """
-
-  expect_report("--tries 0", lines, """
-    200 people in 2 blocks and 1 zone.
-    The pump runs 06:00-08:00, in slots of 60 minutes.
-    Tankers bring up to 1 load of 3,000 L at 15:00.
-    What does not fit is sent on within the zone.
-    Figures are for a day in the long run, once the tanks have settled.
-
-    Timetables, fairest first
-                 Worst block  Worst block  Worst block  Blocks  Whole camp  Loads   Loads
-    Timetable       need met     L/person    dry hours   short    L/person   sent  wanted
-    1. all open       100.0%         24.0          0.0       0        24.0      1       1
-
-    Valve hours
-    Zone  1. all open
-    z     06:00-08:00
-
-    Liters per person and dry hours (* marks the worst served, if it goes short)
-                         Need           1. all open
-    Block  Zone  People   L/p     L/p  dry h  loads
-    A      z        100  24.0    24.0    0.0      0
-    C      z        100  24.0    24.0    0.0      1  source too low
-
-    Water balance, in liters over 1 day
-    Timetable       Pumped    Trucked  Returned       Used  Added to tanks  Rounding
-    1. all open  1,800.000  3,000.000     0.000  4,800.000           0.000     0.000
-    """)
-}
-
-test "turns go through the pumping hours as they're written, even past midnight" with scenarios {
-  camp = """
-    pumping 23:00-01:00,12:00-13:00 slot=30
-    source S head=50 max_flow=0.5
-    usage 1,1,1,1,1,1,1,1,1,1,1,1,1,1,1,1,1,1,1,1,1,1,1,1
-    default from=S length=10 diameter=100 households=10 tank=1000 need=24 zone=z
-    block L zone=low elevation=0 people=200
-    block H zone=high elevation=20 people=100
-    """
-
-  expect_printed("--tries 0", camp, """
-    300 people in 2 blocks and 2 zones.
-    The pump runs 23:00-01:00,12:00-13:00, in slots of 30 minutes.
-    Figures are for a day in the long run, once the tanks have settled.
-
-    Timetables, fairest first
-                      Worst block  Worst block  Worst block  Blocks  Whole camp
-    Timetable            need met     L/person    dry hours   short    L/person
-    1. turns by need        75.0%         18.0          6.0       2        18.0
-    2. equal turns          56.2%         13.5         10.5       1        17.0
-    3. all open             25.0%          6.0         18.0       1        18.0
-
-    Valve hours
-    Zone  1. turns by need  2. equal turns           3. all open
-    low   23:00-01:00       23:00-00:30              23:00-01:00,12:00-13:00
-    high  12:00-13:00       00:30-01:00,12:00-13:00  23:00-01:00,12:00-13:00
-
-    Liters per person and dry hours (* marks the worst served, if it goes short)
-                         Need  1. turns by need  2. equal turns    3. all open
-    Block  Zone  People   L/p        L/p  dry h      L/p  dry h     L/p  dry h
-    L      low      200  24.0       18.0*   6.0     13.5*  10.5    24.0    0.0
-    H      high     100  24.0       18.0*   6.0     24.0    0.0     6.0*  18.0
-
-    Water balance, in liters over 1 day
-    Timetable            Pumped       Used  Added to tanks  Rounding
-    1. turns by need  5,400.000  5,400.000           0.000     0.000
-    2. equal turns    5,100.000  5,100.000           0.000     0.000
-    3. all open       5,400.000  5,400.000           0.000     0.000
-    """)
-}
-
-test "a rise, a high inlet and a lack of tanks each leave a block short" with scenarios {
-  lines = """
-    junction ridge elevation=50
-    block behind from=ridge elevation=0 people=50
-    block roof elevation=48 height=2 people=50
-    block taps elevation=0 tank=0 people=100
-    block tanks from=taps elevation=0 people=50
-    """
-
-  expect_report("--tries 0", lines, """
-    250 people in 4 blocks and 1 zone.
-    The pump runs 06:00-08:00, in slots of 60 minutes.
-    Figures are for a day in the long run, once the tanks have settled.
-
-    Timetables, fairest first
-                 Worst block  Worst block  Worst block  Blocks  Whole camp
-    Timetable       need met     L/person    dry hours   short    L/person
-    1. all open         0.0%          0.0         24.0       3         5.6
-
-    Valve hours
-    Zone  1. all open
-    z     06:00-08:00
-
-    Liters per person and dry hours (* marks the worst served, if it goes short)
-                          Need    1. all open
-    Block   Zone  People   L/p     L/p  dry h
-    behind  z         50  24.0     0.0*  24.0  source too low
-    roof    z         50  24.0     0.0*  24.0  source too low
-    taps    z        100  24.0     2.0   22.0
-    tanks   z         50  24.0    24.0    0.0
-
-    Water balance, in liters over 1 day
-    Timetable       Pumped       Used  Added to tanks  Rounding
-    1. all open  1,400.000  1,400.000           0.000     0.000
-    """)
-}
-
-test "zones share slots when there are more zones than slots" with scenarios {
-  lines = """
-    block A zone=a elevation=0 people=50
-    block B zone=b elevation=15 people=50
-    block C zone=c elevation=30 people=100
-    """
-
-  expect_report("--tries 0", lines, """
-    200 people in 3 blocks and 3 zones.
-    The pump runs 06:00-08:00, in slots of 60 minutes.
-    Figures are for a day in the long run, once the tanks have settled.
-
-    Timetables, fairest first
-                    Worst block  Worst block  Worst block  Blocks  Whole camp
-    Timetable          need met     L/person    dry hours   short    L/person
-    1. all open           50.0%         12.0         12.0       1        18.0
-    2. equal turns        50.0%         12.0         12.0       2        18.0
-
-    Valve hours
-    Zone  1. all open  2. equal turns
-    a     06:00-08:00  06:00-07:00
-    b     06:00-08:00  06:00-07:00
-    c     06:00-08:00  07:00-08:00
-
-    Liters per person and dry hours (* marks the worst served, if it goes short)
-                         Need    1. all open  2. equal turns
-    Block  Zone  People   L/p     L/p  dry h      L/p  dry h
-    A      a         50  24.0    24.0    0.0     24.0    0.0
-    B      b         50  24.0    24.0    0.0     12.0*  12.0
-    C      c        100  24.0    12.0*  12.0     18.0    6.0
-
-    Water balance, in liters over 1 day
-    Timetable          Pumped       Used  Added to tanks  Rounding
-    1. all open     3,600.000  3,600.000           0.000     0.000
-    2. equal turns  3,600.000  3,600.000           0.000     0.000
-    """)
-}
-
-test "the search finds the one fairest timetable" with scenarios {
-  camp = """
-    pumping 06:00-08:00,18:00-19:00
-    source S head=50 max_flow=0.5
-    usage 1,1,1,1,1,1,1,1,1,1,1,1,1,1,1,1,1,1,1,1,1,1,1,1
-    default from=S length=10 diameter=100 households=10 tank=1000 need=24 zone=z
-    block L zone=low elevation=0 people=100 tank=150
-    block H zone=high elevation=20 people=200
-    """
-
-  expect_printed("", camp, """
-    300 people in 2 blocks and 2 zones.
-    The pump runs 06:00-08:00,18:00-19:00, in slots of 60 minutes.
-    Figures are for a day in the long run, once the tanks have settled.
-
-    Timetables, fairest first
-                      Worst block  Worst block  Worst block  Blocks  Whole camp
-    Timetable            need met     L/person    dry hours   short    L/person
-    1. best found           70.8%         17.0          7.0       2        18.0
-    2. turns by need        66.6%         16.0          8.0       2        17.3
-    3. all open             62.5%         15.0          9.0       1        18.0
-    4. equal turns          37.5%          9.0         15.0       2        11.7
-
-    Valve hours
-    Zone  1. best found            2. turns by need         3. all open              4. equal turns
-    low   06:00-08:00              06:00-07:00              06:00-08:00,18:00-19:00  06:00-08:00
-    high  06:00-08:00,18:00-19:00  07:00-08:00,18:00-19:00  06:00-08:00,18:00-19:00  18:00-19:00
-
-    Liters per person and dry hours (* marks the worst served, if it goes short)
-                         Need  1. best found  2. turns by need    3. all open  4. equal turns
-    Block  Zone  People   L/p     L/p  dry h        L/p  dry h     L/p  dry h      L/p  dry h
-    L      low      100  24.0    17.0*   7.0       16.0*   8.0    24.0    0.0     17.0    7.0
-    H      high     200  24.0    18.5    5.5       18.0    6.0    15.0*   9.0      9.0*  15.0
-
-    Water balance, in liters over 1 day
-    Timetable            Pumped       Used  Added to tanks  Rounding
-    1. best found     5,400.000  5,400.000           0.000     0.000
-    2. turns by need  5,200.000  5,200.000           0.000     0.000
-    3. all open       5,400.000  5,400.000           0.000     0.000
-    4. equal turns    3,500.000  3,500.000           0.000     0.000
-    """)
-}
-
-test "loads that come partway through a step of pumping cut it in two" with scenarios {
-  lines = """
-    block A elevation=0 people=200 tank=100
-    block B elevation=60 people=50
-    tankers loads=2 size=600 at=06:30
-    """
-
-  expect_report("--tries 0 --step 60 --from-empty 1", lines, """
-    250 people in 2 blocks and 1 zone.
-    The pump runs 06:00-08:00, in slots of 60 minutes.
-    Tankers bring up to 2 loads of 600 L at 06:30.
-    Figures are for an average day in the first 1 day from empty tanks.
-
-    Timetables, fairest first
-                 Worst block  Worst block  Worst block  Blocks  Whole camp  Loads   Loads
-    Timetable       need met     L/person    dry hours   short    L/person   sent  wanted
-    1. all open        29.1%          7.0         17.0       2         8.0      2       4
-
-    Valve hours
-    Zone  1. all open
-    z     06:00-08:00
-
-    Liters per person and dry hours (* marks the worst served, if it goes short)
-                         Need           1. all open
-    Block  Zone  People   L/p     L/p  dry h  loads
-    A      z        200  24.0     7.0*  17.0      1
-    B      z         50  24.0    12.0   12.5      1  source too low
-
-    Water balance, in liters over 1 day
-    Timetable       Pumped    Trucked  Returned       Used  Added to tanks  Rounding
-    1. all open  1,200.000  1,200.000   400.000  2,000.000           0.000     0.000
-    """)
-}
-
-test "a step stays whole if cutting it for the loads would cost a block water" with scenarios {
-  camp = """
-    pumping 06:00-07:00
-    source S head=50 max_flow=0.5
-    usage 1,1,1,1,1,1,1,1,1,1,1,1,1,1,1,1,1,1,1,1,1,1,1,1
-    default from=S length=10 diameter=100 households=10 tank=1000 need=24 zone=z
-    block low elevation=0 people=50 tank=130 road=no
-    block taps elevation=20 people=100 tank=0
-    block far elevation=60 people=100
-    tankers loads=1 size=2000 at=06:30
-    """
-
-  expect_printed("--tries 0 --step 60 --from-empty 1", camp, """
-    250 people in 3 blocks and 1 zone.
-    The pump runs 06:00-07:00, in slots of 60 minutes.
-    Tankers bring up to 1 load of 2,000 L at 06:30.
-    Figures are for an average day in the first 1 day from empty tanks.
-
-    Timetables, fairest first
-                 Worst block  Worst block  Worst block  Blocks  Whole camp  Loads   Loads
-    Timetable       need met     L/person    dry hours   short    L/person   sent  wanted
-    1. all open         4.1%          1.0         23.0       3        11.2      1       2
-
-    Valve hours
-    Zone  1. all open
-    z     06:00-07:00
-
-    Liters per person and dry hours (* marks the worst served, if it goes short)
-                         Need           1. all open
-    Block  Zone  People   L/p     L/p  dry h  loads
-    low    z         50  24.0    18.0    6.0      0
-    taps   z        100  24.0     1.0*  23.0      0
-    far    z        100  24.0    18.0    6.0      1  source too low
-
-    Water balance, in liters over 1 day
-    Timetable       Pumped    Trucked  Returned       Used  Added to tanks  Rounding
-    1. all open  1,450.000  2,000.000     0.000  2,800.000         650.000     0.000
-    """)
-}
-
-test "a timetable with half a slot is refused" with scenarios {
-  lines = """
-    block L zone=low elevation=0 people=50
-    block H zone=high elevation=20 people=100
-    timetable mine low=06:00-06:30 high=07:00-08:00
-    """
-
-  with_tool(() => {
-    expect run_command("-", input: "{small_pump}\n{lines}\n") == CommandResult {
-      exit_code: 1,
-      stderr: "fair-hours: line 7: 06:00-06:30 isn't made of whole 60-minute slots\n",
-    }
-  })
-}
-
-test "a step that's too long is refused" with scenarios {
-  with_tool(() => {
-    expect run_command("- --step 61", input: "{small_pump}\nblock A elevation=0 people=50\n")
-      == CommandResult { exit_code: 2, stderr: "fair-hours: --step must be 1 to 60 (see --help)\n" }
-  })
 }
