@@ -2,7 +2,7 @@
 import unicode { Align }
 import ./camps { Block, Camp }
 import ./clock
-import ./ranking { Service }
+import ./ranking
 import ./runs
 import ./simulation { Outcome, Period }
 import ./tanks { Tank }
@@ -48,7 +48,7 @@ fn tankers_lines(camp: Camp) -> Text {
   "Tankers bring up to {loads} of {liters} L at {clock.time_text(tankers.at)}.\n{rest}"
 }
 
-// Cells that the report only has if the camp has tankers.
+// Every table gets its figures for tankers through this, so a camp without them has none.
 fn if_tankers(camp: Camp, take cells: Row) -> Row {
   if camp.tankers is none { [] } else { cells }
 }
@@ -99,16 +99,22 @@ fn ranking_rows(camp: Camp, period: Period, ranked: [Outcome]) -> List<Row> {
     outcome = ranked[at]
     worst = ranking.worst_block(outcome)
     tank = outcome.tanks[worst]
-    short = outcome.tanks.count(other => other.used < other.needed)
     [
       title(at, outcome),
       percent(tank),
       liters_per_person(tank.used, camp.blocks[worst].people, period),
       dry_hours(tank, period),
-      if camp.tankers is none { "{short}" } else { short.with_commas() },
+      blocks_short(camp, outcome),
       liters_per_person(outcome.tanks.sum(other => other.used), people, period),
     ] + if_tankers(camp, [outcome.plan.sent.with_commas(), outcome.plan.wanted.with_commas()])
   })
+}
+
+// The difference in commas is meant. A report without tankers has always given this count without
+// them, and has to stay as it is.
+fn blocks_short(camp: Camp, outcome: Outcome) -> Text {
+  count = outcome.tanks.count(tank => tank.used < tank.needed)
+  if camp.tankers is none { "{count}" } else { count.with_commas() }
 }
 
 fn valve_table(camp: Camp, ranked: [Outcome]) -> Text {
@@ -129,9 +135,10 @@ fn block_headings(camp: Camp, ranked: [Outcome]) -> List<Row> {
   claim result.size == 2
   claim every column, outcome in ranked { result[0][4 + column] == title(column, outcome) }
 
+  units = block_cell(camp, line_up("L/p", " ", "dry h"), "loads")
   [
     ["", "", "", "Need"] + titles(ranked),
-    ["Block", "Zone", "People", "L/p"] + ranked.map(_ => cell(camp, "L/p", " ", "dry h", "loads")),
+    ["Block", "Zone", "People", "L/p"] + ranked.map(_ => units),
   ]
 }
 
@@ -140,56 +147,49 @@ fn block_rows(camp: Camp, period: Period, ranked: [Outcome]) -> List<Row> {
   claim result.size == camp.blocks.size
   claim every at, block in camp.blocks { result[at][0] == block.name }
 
-  // In each timetable's column, it has the figures of its own tank and loads under that timetable.
-  claim every at, block in camp.blocks, column, outcome in ranked {
-    result[at][4 + column] == figures(
-      camp,
-      block,
-      outcome.tanks[at],
-      outcome.plan.loads[at],
-      period,
-      worst_service(outcome),
-    )
+  // Under each timetable, it has its own cell of that timetable's column.
+  claim every at in 0..camp.blocks.size, column, outcome in ranked {
+    result[at][4 + column] == block_column(camp, period, outcome)[at]
   }
 
-  worst = ranked.map(outcome => worst_service(outcome))
+  columns = ranked.map(outcome => block_column(camp, period, outcome))
   List.filled_by(camp.blocks.size, at => {
-    block = camp.blocks[at]
-    var row = describe(camp, block) + List.filled_by(
-      ranked.size,
-      column => figures(
-        camp,
-        block,
-        ranked[column].tanks[at],
-        ranked[column].plan.loads[at],
-        period,
-        worst[column],
-      ),
-    )
+    var row = describe(camp, camp.blocks[at]) + columns.map(column => column[at])
     if not camp.network.can_reach(camp.network.outlets[at]) { row.push("source too low") }
     row
   })
 }
 
-fn worst_service(outcome: Outcome) -> Service { ranking.standing(outcome)[0] }
+fn block_column(camp: Camp, period: Period, outcome: Outcome) -> List<Text> {
+  // Each block's cell has the figures of its own tank and loads.
+  claim result.size == camp.blocks.size
+  claim every at, block in camp.blocks {
+    worst = outcome.tanks[ranking.worst_block(outcome)]
+    water = figures(block, outcome.tanks[at], period, worst)
+    result[at] == block_cell(camp, water, outcome.plan.loads[at].with_commas())
+  }
 
-fn figures(
-  camp: Camp,
-  block: Block,
-  tank: Tank,
-  loads: Size,
-  period: Period,
-  worst: Service,
-) -> Text {
-  is_marked = ranking.service(tank) == worst and tank.used < tank.needed
+  worst = outcome.tanks[ranking.worst_block(outcome)]
+  List.filled_by(camp.blocks.size, at => {
+    water = figures(camp.blocks[at], outcome.tanks[at], period, worst)
+    block_cell(camp, water, outcome.plan.loads[at].with_commas())
+  })
+}
+
+// Every block that ties with the `worst` is marked, if it goes short.
+fn figures(block: Block, tank: Tank, period: Period, worst: Tank) -> Text {
+  is_marked = ranking.service(tank) == ranking.service(worst) and tank.used < tank.needed
   liters = liters_per_person(tank.used, block.people, period)
-  cell(
-    camp,
-    liters,
-    if is_marked { "*" } else { " " },
-    dry_hours(tank, period),
-    loads.with_commas(),
-  )
+  line_up(liters, if is_marked { "*" } else { " " }, dry_hours(tank, period))
+}
+
+fn line_up(liters: Str, mark: Str, hours: Str) -> Text {
+  "{liters.pad_start(6)}{mark}{hours.pad_start(6)}"
+}
+
+// A timetable's figures for a block share one cell, so that its title can span them.
+fn block_cell(camp: Camp, water: Str, loads: Str) -> Text {
+  water + if_tankers(camp, [loads.pad_start(7)]).join("")
 }
 
 fn describe(camp: Camp, block: Block) -> Row {
@@ -228,11 +228,6 @@ fn section(heading: Str, rows: [Row], left_columns: Size) -> Text {
 
 fn title(at: Size, outcome: Outcome) -> Text { "{at + 1}. {outcome.timetable.name}" }
 fn titles(ranked: [Outcome]) -> Row { List.filled_by(ranked.size, at => title(at, ranked[at])) }
-
-fn cell(camp: Camp, liters: Str, mark: Str, hours: Str, loads: Str) -> Text {
-  shown_loads = if camp.tankers is none { "" } else { loads.pad_start(7) }
-  "{liters.pad_start(6)}{mark}{hours.pad_start(6)}{shown_loads}"
-}
 
 fn volume_text(volume: Int) -> Text { Liters.units(volume).text().with_commas() }
 

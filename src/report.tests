@@ -163,3 +163,11 @@ test "with tankers, counts have commas" {
   expect words_in(sections[1], 3)[0].last_items(4) == ["1,003", "5.6", "10,000", "73,080"]
   expect sections[3].contains(" 10,000  source too low")
 }
+
+test "without tankers, the count of blocks short has no commas" {
+  var camp_text = "{by_hand}\ndefault zone=a elevation=20"
+  for at in 0..1000 { camp_text += "\nblock far{at}" }
+
+  sections = report_of(camp_text.replace("zone=b", "zone=a")).split_text("\n\n").map(it => copy it)
+  expect words_in(sections[1], 3)[0].last_items(2)[0] == "1002"
+}
