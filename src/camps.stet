@@ -19,9 +19,9 @@ pub data Block {
 // Where the part of a load goes that doesn't fit in its own block's tanks.
 pub type Rest = returned | sent_on
 
-// Each day they bring at most `loads` loads of `size`, and unload them all at the minute `at`.
-pub data Tankers { loads: Size, size: Milliliters, at: Minute, rest: Rest = :returned }
-  where size > 0
+// Each day they bring at most `loads` loads of `load_size`, and unload them all at the minute `at`.
+pub data Tankers { loads: Size, load_size: Milliliters, at: Minute, rest: Rest = :returned }
+  where load_size > 0
 
 // Each block is fed by the network's outlet with the same number. The network's heights are
 // measured from the source's head, so that the solver spends none of a float's digits on the
@@ -212,7 +212,7 @@ fn read_tankers(line: Statement) -> Tankers {
   time = line.field("at").value
   at = clock.parse_minute(time)
     else fail line.mistake("at must be a time from 00:00 to 23:59, not \"{time}\"")
-  Tankers { loads, size: liters * 1000, at, rest: read_rest(line) }
+  Tankers { loads, load_size: liters * 1000, at, rest: read_rest(line) }
 }
 
 fn read_rest(line: Statement) -> Rest {

@@ -120,9 +120,9 @@ test "a name that looks the same is the same block, zone or timetable" {
 test "a camp may have one line for tankers, anywhere" {
   expect parse(small).tankers is none
   expect parse("tankers loads=0 size=1 at=00:00\n{small}").tankers
-    == Tankers { loads: 0, size: 1000, at: 0 }
+    == Tankers { loads: 0, load_size: 1000, at: 0 }
   expect parse("{small}\ntankers at=23:59 size=100000 loads=10000").tankers
-    == Tankers { loads: 10_000, size: 100_000_000, at: 1439 }
+    == Tankers { loads: 10_000, load_size: 100_000_000, at: 1439 }
   expect mistake_in(small + "\ntankers loads=2 size=9 at=15:00".repeat(2))
     == (8, "there can be only one \"tankers\" line")
 }

@@ -32,7 +32,7 @@ test "the search loses no report, though some of its timetables only just meet t
   text = hillside.utf8_lossy().replace("head=672", "head=672 max_flow=1.69")
   run = simulation_of("{text}\ntankers loads=20 size=8000 at=15:00 rest=zone")
   listed = compare(run, tries: 0)
-  expect (listed.size, listed[0].timetable.name, listed[0].plan.sent) == (3, "current", 6)
+  expect (listed.size, listed[0].timetable.name, listed[0].plan.loads_sent) == (3, "current", 6)
   expect listed.all(outcome => outcome.tanks.all(tank => tank.used == tank.needed))
   expect compare(run, tries: 1000).filter(outcome => outcome.timetable.name != "best found")
     == listed

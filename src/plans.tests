@@ -27,14 +27,14 @@ fn plan_for(
     tank
   })
 
-  Plan(Tankers { loads, size, at: 0, rest }, blocks, piped, days)
+  Plan(Tankers { loads, load_size: size, at: 0, rest }, blocks, piped, days)
 }
 
 test "each load goes to the block with the smallest share so far" {
   given = [Given { need: 100, used: 45 }, Given { need: 100, used: 20 }]
   expect [0, 3, 4, 99].map(loads => plan_for(given, loads, 10).loads)
     == [[0, 0], [0, 3], [1, 3], [6, 8]]
-  expect plan_for(given, each(0, 3, 99), 10).wanted == 14
+  expect plan_for(given, each(0, 3, 99), 10).loads_wanted == 14
 }
 
 test "a tie in whole thousandths goes to the larger need, and then to the earlier block" {
@@ -50,7 +50,7 @@ test "a block gets none without a road, tanks or a shortage" {
     Given { need: 100, used: 99 },
   ]
 
-  expect plan_for(given, 9, 10) == Plan { loads: [0, 0, 0, 1], sent: 1, wanted: 1 }
+  expect plan_for(given, 9, 10) == Plan { loads: [0, 0, 0, 1], loads_sent: 1, loads_wanted: 1 }
 }
 
 test "a block's loads stop once they're as much as its tanks hold" {
@@ -61,7 +61,7 @@ test "a block's loads stop once they're as much as its tanks hold" {
 test "billions of loads wanted are counted without giving them out" {
   given = List.filled(50, Given { need: 100_000_000_000, capacity: 10_000_000_000_000 })
   plan = plan_for(given, 10_000, 1000, days: 366)
-  expect (plan.sent, plan.wanted) == (10_000, 5_000_000_000)
+  expect (plan.loads_sent, plan.loads_wanted) == (10_000, 5_000_000_000)
 }
 
 test "the rest goes first to the smallest share, with loads in full, even above 100%" {
@@ -132,7 +132,12 @@ test "a plan matches the model" (seed: u32) {
   })
 
   loads = model_loads(given, available, size, days)
-  plan = Plan { loads, sent: loads.sum(), wanted: model_loads(given, 1_000_000, size, days).sum() }
+  plan = Plan {
+    loads,
+    loads_sent: loads.sum(),
+    loads_wanted: model_loads(given, 1_000_000, size, days).sum(),
+  }
+
   expect plan_for(given, available, size, days) == plan
   expect plan_for(given, available, size, days, :sent_on)
     == Plan { ..plan, receivers: model_receivers(given, loads, size, days) }

@@ -40,7 +40,7 @@ pub fn standing(outcome: Outcome) -> List<Service> {
 
 pub fn is_better(a: Outcome, b: Outcome) -> Bool {
   (mine, theirs) = (standing(a), standing(b))
-  mine > theirs or (mine == theirs and a.plan.sent < b.plan.sent)
+  mine > theirs or (mine == theirs and a.plan.loads_sent < b.plan.loads_sent)
 }
 
 // `is_better` is an order that outcomes can be sorted by.
@@ -67,7 +67,9 @@ pub fn rank(outcomes: [Outcome]) -> List<Outcome> {
 
   // Where all blocks tie, fewer loads come first.
   claim every i in 0..result.size, j in i..result.size {
-    if standing(result[i]) == standing(result[j]) { result[i].plan.sent <= result[j].plan.sent }
+    if standing(result[i]) == standing(result[j]) {
+      result[i].plan.loads_sent <= result[j].plan.loads_sent
+    }
   }
 
   claim every i in 0..result.size, j in i..result.size { worst_is_no_worse(result[i], result[j]) }

@@ -45,7 +45,7 @@ test "fewer loads come first, but only where all blocks tie" {
   winners = [tank(9, 10, 2), tank(9, 10, 1), tank(10, 10)].map(second => {
     more = Outcome {
       ..outcome("more", [second, tank(5, 10)]),
-      plan: Plan { loads: [0, 1], sent: 1, wanted: 1 },
+      plan: Plan { loads: [0, 1], loads_sent: 1, loads_wanted: 1 },
     }
 
     rank([more, fewer])[0].timetable.name

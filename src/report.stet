@@ -39,7 +39,7 @@ fn summary(camp: Camp, period: Period) -> Text {
 fn tankers_lines(camp: Camp) -> Text {
   tankers = camp.tankers else return ""
   loads = tankers.loads.with_noun("load", "loads")
-  liters = (tankers.size / 1000).with_commas()
+  liters = (tankers.load_size / 1000).with_commas()
   rest = match tankers.rest {
     :returned => ""
     :sent_on => "What does not fit is sent on within the zone.\n"
@@ -89,8 +89,8 @@ fn ranking_rows(camp: Camp, period: Period, ranked: [Outcome]) -> List<Row> {
 
   claim if camp.tankers is not none {
     every at, outcome in ranked {
-      result[at][6] == outcome.plan.sent.with_commas()
-        and result[at][7] == outcome.plan.wanted.with_commas()
+      result[at][6] == outcome.plan.loads_sent.with_commas()
+        and result[at][7] == outcome.plan.loads_wanted.with_commas()
     }
   }
 
@@ -106,7 +106,11 @@ fn ranking_rows(camp: Camp, period: Period, ranked: [Outcome]) -> List<Row> {
       dry_hours(tank, period),
       blocks_short(camp, outcome),
       liters_per_person(outcome.tanks.sum(other => other.used), people, period),
-    ] + if_tankers(camp, [outcome.plan.sent.with_commas(), outcome.plan.wanted.with_commas()])
+    ]
+      + if_tankers(camp, [
+        outcome.plan.loads_sent.with_commas(),
+        outcome.plan.loads_wanted.with_commas(),
+      ])
   })
 }
 

@@ -107,7 +107,7 @@ pub fn Run.run_day(edit self, solves: Solves = :once) -> F64 {
     }
 
     if @camp.tankers is some(tankers) and step.start <= tankers.at < step.end {
-      unloading.unload(@camp, @plan, tankers.size, edit @tanks)
+      unloading.unload(@camp, @plan, tankers.load_size, edit @tanks)
     }
 
     pumped += @run_step(step, edit flows, solves)
@@ -146,7 +146,7 @@ pub fn Run.run_step(edit self, step: Step, edit flows: Flows, solves: Solves) ->
   }
 
   claim if succeeds {
-    every at, tank in old @tanks { is_asked_for(step.wanted[at], 0, tank, @tanks[at]) }
+    every at, tank in old @tanks { is_asked_for(step.water_wanted[at], 0, tank, @tanks[at]) }
   }
 
   // A step that's dry counts for its whole length.
@@ -154,7 +154,7 @@ pub fn Run.run_step(edit self, step: Step, edit flows: Flows, solves: Solves) ->
 
   minutes = step.end - step.start
   slot = step.slot else {
-    for at, edit tank in @tanks { tank.step(tanks.no_supply, step.wanted[at], minutes) }
+    for at, edit tank in @tanks { tank.step(tanks.no_supply, step.water_wanted[at], minutes) }
     return 0.0
   }
 
@@ -163,7 +163,11 @@ pub fn Run.run_step(edit self, step: Step, edit flows: Flows, solves: Solves) ->
   // A float valve shuts partway through a step, which is spread over the step as a lower flow.
   seconds = F64(minutes * 60)
   limits = List.filled_by(@tanks.size, at => {
-    if is_open[at] { F64(@tanks[at].room(step.wanted[at])) / 1000.0 / seconds } else { 0.0 }
+    if is_open[at] {
+      F64(@tanks[at].room(step.water_wanted[at])) / 1000.0 / seconds
+    } else {
+      0.0
+    }
   })
 
   flows = @camp.network.solve(limits, flows)
@@ -179,7 +183,7 @@ pub fn Run.run_step(edit self, step: Step, edit flows: Flows, solves: Solves) ->
     }
 
     supply = if is_open[at] { supply_to(@camp, at, flows, seconds) } else { tanks.no_supply }
-    tank.step(supply, step.wanted[at], minutes)
+    tank.step(supply, step.water_wanted[at], minutes)
   }
 
   flows.source * seconds

@@ -24,7 +24,7 @@ pub fn improve(simulation: Simulation, start: Outcome, tries: Size) -> Outcome? 
   claim if succeeds and result is some(found) { ranking.is_better(found, start) }
   claim if succeeds and result is some(found) { simulation.gives(found) }
 
-  if start.tanks.all(tank => tank.dry_minutes == 0) and start.plan.sent == 0 { return none }
+  if start.tanks.all(tank => tank.dry_minutes == 0) and start.plan.loads_sent == 0 { return none }
   quick = Simulation(simulation.camp, simulation.period, long_step, purpose: :search)
   found = simulation.run(try search(quick, start.timetable.turns(), tries))
   if ranking.is_better(found, start) { found } else { none }
@@ -79,17 +79,17 @@ fn by_height(camp: Camp) -> List<List<Turn>> {
   }
 
   order = List.filled_by(highest.size, zone => zone).sorted_by(zone => highest[zone])
-  var plans = List<List<Turn>>()
+  var groupings = List<List<Turn>>()
   for group_count in 2..=min(order.size, camp.slots.count()) {
     var groups = List.filled(order.size, 0), needs = List.filled(group_count, 0)
     for place, zone in order { groups[zone] = place * group_count / order.size }
     for block in camp.blocks { needs[groups[block.zone]] += block.daily_need }
 
     turns = timetables.take_turns(needs, camp.slots.count())
-    plans.push(groups.map(group => turns[group]))
+    groupings.push(groups.map(group => turns[group]))
   }
 
-  plans
+  groupings
 }
 
 // Returns a batch of new timetables near an outcome's. It looks further away as those run out.

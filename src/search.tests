@@ -65,5 +65,5 @@ test "a timetable that only saves loads is offered" {
 
   found = improve(run, start, 1000) else panic("taking turns needs fewer loads")
   expect ranking.standing(found) == ranking.standing(start)
-  expect found.plan.sent < start.plan.sent
+  expect found.plan.loads_sent < start.plan.loads_sent
 }

@@ -99,7 +99,7 @@ pub fn Simulation.run(self, timetable: Timetable) -> Outcome {
   // No more loads are sent than there are, and only to blocks with a road that the pipes leave
   // short.
   claim if succeeds {
-    result.plan.loads.sum() == result.plan.sent <= (@camp.tankers?.loads else 0)
+    result.plan.loads.sum() == result.plan.loads_sent <= (@camp.tankers?.loads else 0)
   }
 
   claim if succeeds {

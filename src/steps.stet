@@ -7,16 +7,16 @@ pub type StepMinutes = Int where 1 <= it <= 60
 
 // The minutes `start..end` of a day, which have one set of flows. `slot` is none while the pump is
 // off.
-pub data Step { start: Minute, end: Size, slot: Size?, wanted: List<Milliliters> }
+pub data Step { start: Minute, end: Size, slot: Size?, water_wanted: List<Milliliters> }
 
 // A step lies wholly in its slot, or wholly outside the pumping hours. It has what each block wants
 // in those minutes.
 pub spec fn Step.is_in(self, camp: Camp) -> Bool {
   @start < @end <= minutes_per_day
     and every minute in @start..@end { camp.slots.at(minute) == @slot }
-    and @wanted.size == camp.blocks.size
+    and @water_wanted.size == camp.blocks.size
     and every at, block in camp.blocks {
-      @wanted[at]
+      @water_wanted[at]
         == camp.usage.wanted_before(block.daily_need, @end)
           - camp.usage.wanted_before(block.daily_need, @start)
     }
@@ -63,7 +63,7 @@ pub fn steps_of_day(camp: Camp, step_minutes: StepMinutes, cut: Minute? = none) 
     }
 
     wanted = camp.blocks.map(block => camp.usage.wanted(block.daily_need, start, end))
-    steps.push(Step { start, end, slot, wanted })
+    steps.push(Step { start, end, slot, water_wanted: wanted })
     start = end
   }
 

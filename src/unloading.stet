@@ -17,14 +17,14 @@ spec fn has_own_loads(before: Tank, after: Tank, volume: Int) -> Bool {
     and (after.left_over == before.left_over or is_full(after))
 }
 
-// Every block takes what fits of its own loads, each of `size`. Then the plan's receivers take what
-// their own zones have left over, one after another.
-pub fn unload(camp: Camp, plan: Plan, size: Milliliters, edit all_tanks: [Tank]) {
+// Every block takes what fits of its own loads, each of `load_size`. Then the plan's receivers take
+// what their own zones have left over, one after another.
+pub fn unload(camp: Camp, plan: Plan, load_size: Milliliters, edit all_tanks: [Tank]) {
   proved require all_tanks.size == camp.blocks.size and plan.loads.size == camp.blocks.size
 
   // Each block's own loads come first, so water is only sent on from tanks that are full.
   claim every at, before in old all_tanks {
-    has_own_loads(before, all_tanks[at], plan.loads[at] * size)
+    has_own_loads(before, all_tanks[at], plan.loads[at] * load_size)
   }
 
   // Only receivers take what's sent on, and no more than their own zone has left over just now.
@@ -55,7 +55,7 @@ pub fn unload(camp: Camp, plan: Plan, size: Milliliters, edit all_tanks: [Tank])
     invariant every zone, left in rest { left == 0 or zone_has_loads(camp, plan, zone) }
 
     spec earlier = all_tanks
-    rest[block.zone] += all_tanks[at].unload(plan.loads[at] * size)
+    rest[block.zone] += all_tanks[at].unload(plan.loads[at] * load_size)
     proof one_tank_changes(camp, earlier, all_tanks, at)
   }
 

@@ -20,7 +20,7 @@ fn levels_after(loads: [Size], receivers: [Size]) -> List<Int> {
     """)
 
   var all_tanks = camp.blocks.map(block => Tank(block.capacity))
-  plan = Plan { loads, sent: loads.sum(), wanted: loads.sum(), receivers }
+  plan = Plan { loads, loads_sent: loads.sum(), loads_wanted: loads.sum(), receivers }
   unload(camp, plan, 100_000, edit all_tanks)
   all_tanks.map(tank => tank.level / 1000)
 }
