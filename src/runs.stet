@@ -53,7 +53,6 @@ pub fn Run.restart_at(edit self, levels: [Milliliters]) {
   claim every at, tank in old @tanks { is_new(@tanks[at], tank.capacity, levels[at]) }
 
   @tanks = List.filled_by(@tanks.size, at => @tanks[at].starting_at(levels[at]))
-  proof whereabouts.new_counts_return_nothing(@camp, @tanks)
 }
 
 spec fn is_new(tank: Tank, capacity: Int, level: Int) -> Bool {

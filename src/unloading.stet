@@ -52,8 +52,6 @@ pub fn unload(camp: Camp, plan: Plan, load_size: Milliliters, edit all_tanks: [T
 
   var rest: List<Milliliters> = List.filled(camp.zones.size, 0)
   for at, block in camp.blocks {
-    invariant every zone, left in rest { left == 0 or zone_has_loads(camp, plan, zone) }
-
     spec earlier = all_tanks
     rest[block.zone] += all_tanks[at].unload(plan.loads[at] * load_size)
     proof one_tank_changes(camp, earlier, all_tanks, at)

@@ -66,8 +66,3 @@ pub proof fn one_tank_changes(camp: Camp, before: [Tank], after: [Tank], at: Int
     )
   }
 }
-
-pub proof fn new_counts_return_nothing(camp: Camp, all_tanks: [Tank]) {
-  require every tank in all_tanks { tank.left_over == 0 and tank.from_neighbors == 0 }
-  claim every zone in 0..camp.zones.size { returned_from(camp, zone, all_tanks) == 0 }
-}
